@@ -1,0 +1,64 @@
+// A patch is a list of operations. Each adds some bytes to the end of the new file.
+
+pub type Operation =
+  | copy(start: Size, length: Size)  // a range of the old file
+  | insert(List<u8>)                 // literal bytes
+
+// The operation at this index copies from beyond the end of the old file.
+pub data PastEnd { index: Size }
+
+// Returns how many bytes this adds to the new file.
+pub fn Operation.length(self) -> Size {
+  match self {
+    :copy(_, length) => length
+    :insert(bytes) => bytes.size
+  }
+}
+
+pub fn Operation.fits(self, old_size: Size) -> Bool {
+  match self {
+    :copy(start, length) => start + length <= old_size
+    :insert(_) => true
+  }
+}
+
+// Returns the new file as one piece for each operation. The pieces are borrowed and not joined,
+// since a small patch can describe a file that's larger than memory.
+pub fn build(operations: [Operation], old_file: [u8]) -> List<[u8]> {
+  claim if succeeds {
+    result.size == operations.size
+      and every i, operation in operations { yields(operation, old_file, result[i]) }
+  }
+
+  // It fails only for a copy that reads past the end, and names the first.
+  claim if fails PastEnd { index } {
+    index < operations.size
+      and reads_past(operations[index], old_file.size)
+      and every i in 0..index { not reads_past(operations[i], old_file.size) }
+  }
+
+  var pieces = List<[u8]>()
+  for index, operation in operations {
+    if not operation.fits(old_file.size) { fail PastEnd { index } }
+
+    pieces.push(match operation {
+      :copy(start, length) => old_file[start..start + length]
+      :insert(bytes) => bytes[..]
+    })
+  }
+
+  pieces
+}
+
+pub spec fn reads_past(operation: Operation, old_size: Int) -> Bool {
+  operation is :copy(start, length) and start + length > old_size
+}
+
+// Whether `piece` is exactly what the operation should add to the new file.
+pub spec fn yields(operation: Operation, old_file: [u8], piece: [u8]) -> Bool {
+  match operation {
+    :copy(start, length) =>
+      start + length <= old_file.size and piece == old_file[start..start + length]
+    :insert(bytes) => piece == bytes
+  }
+}
