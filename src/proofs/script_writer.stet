@@ -1,0 +1,64 @@
+// How a written script splits into lines, and a line into its statement and its comment.
+part of script_writer
+
+pub proof fn script_has_lines(operations: [Operation]) {
+  claim script_text(operations).parts('\n').size == operations.size + 1
+  claim script_text(operations).parts('\n')[operations.size].size == 0
+  claim every i in 0..operations.size {
+    script_text(operations).parts('\n')[i]
+      == line_text(operations[i], total_length(operations[..i]))
+  }
+
+  lines_then_rest(operations, [])
+}
+
+proof fn lines_then_rest(operations: [Operation], rest: [u8]) {
+  claim (script_text(operations) + rest).parts('\n') == line_texts(operations) + rest.parts('\n')
+
+  if operations.last() is some(last) {
+    before = operations[..operations.size - 1]
+    line = line_text(last, total_length(before))
+    line_has_comment(last, total_length(before))
+    parts_join(line, '\n', rest)
+    lines_then_rest(before, line + ['\n'] + rest)
+  }
+}
+
+spec fn line_texts(operations: [Operation]) -> [[u8]] {
+  claim result.size == operations.size
+  claim every i in 0..operations.size {
+    result[i] == line_text(operations[i], total_length(operations[..i]))
+  }
+
+  last = operations.last() else return []
+  before = operations[..operations.size - 1]
+  line_texts(before) + [line_text(last, total_length(before))]
+}
+
+pub proof fn line_has_comment(operation: Operation, offset: Int) {
+  claim not line_text(operation, offset).has('\n')
+  claim line_text(operation, offset).cut('#').0 == statement_text(operation) + gap(operation)
+  claim line_text(operation, offset).cut('#').1 == some(" offset ".bytes + signed_decimal(offset))
+
+  statement_is_plain(operation)
+  gap_is_spaces(operation)
+}
+
+proof fn statement_is_plain(operation: Operation) {
+  claim every c in statement_text(operation) { c != '#' and c != '\n' }
+
+  if operation is :insert(bytes) { hex_is_plain(bytes) }
+}
+
+proof fn hex_is_plain(bytes: [u8]) {
+  claim every c in bytes.flat_map(spaced_hex) { c != '#' and c != '\n' }
+
+  if bytes.last() is some(last) {
+    codec.hex_digits_match_bytes([last])
+    hex_is_plain(bytes[..bytes.size - 1])
+  }
+}
+
+pub proof fn gap_is_spaces(operation: Operation) {
+  claim every c in gap(operation) { c == ' ' }
+}
