@@ -1,0 +1,42 @@
+// A script is a patch whose operations are on numbered lines, so that a refusal can name one.
+import ./patch { Operation }
+
+pub data Script { operations: List<Operation>, line_numbers: List<Int> }
+  where line_numbers.size == operations.size
+
+pub data Refusal { line_number: Int, problem: Problem }
+
+pub type Problem = past_end(old_size: Size)
+
+pub fn Refusal.message(self) -> Text { "line {@line_number}: {@problem.message()}" }
+
+fn Problem.message(self) -> Text {
+  match self {
+    :past_end(old_size) =>
+      "the copy reads past the end of the old file, which has {old_size.with_noun("byte", "bytes")}"
+  }
+}
+
+// Numbers the operations as script_writer lays them out.
+pub fn Script.of(take operations: List<Operation>) -> Script {
+  claim result.operations == old operations
+  claim every i, line_number in result.line_numbers { line_number == i + 1 }
+
+  line_numbers = List.filled_by(operations.size, i => i + 1)
+  Script { operations, line_numbers }
+}
+
+// Returns the pieces of the new file, as `patch.build` does.
+pub fn Script.build(self, old_file: [u8]) -> List<[u8]> {
+  claim if succeeds { result == patch.build(@operations, old_file) }
+  claim fails == any operation in @operations { patch.reads_past(operation, old_file.size) }
+  claim if fails Refusal { line_number, .. } {
+    any i in 0..@operations.size {
+      @line_numbers[i] == line_number and patch.reads_past(@operations[i], old_file.size)
+    }
+  }
+
+  patch.build(@operations, old_file) catch past_end {
+    fail Refusal { line_number: @line_numbers[past_end.index], problem: :past_end(old_file.size) }
+  }
+}
