@@ -6,12 +6,21 @@ pub data Script { operations: List<Operation>, line_numbers: List<Int> }
 
 pub data Refusal { line_number: Int, problem: Problem }
 
-pub type Problem = past_end(old_size: Size)
+pub type Problem =
+  | unknown_operation
+  | not_start_and_length
+  | bad_number
+  | bad_hex
+  | past_end(old_size: Size)
 
 pub fn Refusal.message(self) -> Text { "line {@line_number}: {@problem.message()}" }
 
 fn Problem.message(self) -> Text {
   match self {
+    :unknown_operation => "expected copy or insert"
+    :not_start_and_length => "a copy takes a start and a length, as in: copy 16 4"
+    :bad_number => "a start or a length is a number from 0 to 2^56, such as 16 or 0x10"
+    :bad_hex => "an insert takes two hex digits for each byte, as in: insert 0a ff"
     :past_end(old_size) =>
       "the copy reads past the end of the old file, which has {old_size.with_noun("byte", "bytes")}"
   }

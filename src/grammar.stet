@@ -1,0 +1,50 @@
+// What a script means. This is only for claims, and shares no code with script_reader.
+import codec
+import ./patch { Operation }
+
+pub spec type Meaning = blank | copy(start: Int, length: Int) | insert(List<u8>) | invalid
+
+// The meaning of each line.
+pub spec fn meanings(text: [u8]) -> [Meaning] { lines_of(text).map(line_meaning) }
+
+pub spec fn lines_of(text: [u8]) -> [[u8]] {
+  (if text.starts_with([0xef, 0xbb, 0xbf]) { text[3..] } else { text }).parts('\n')
+}
+
+// The meanings that aren't blank, each with its line's number.
+pub spec fn numbered_meanings(lines: [Meaning]) -> [(Int, Meaning)] {
+  last = lines.last() else return []
+  before = numbered_meanings(lines[..lines.size - 1])
+  if last is :blank { before } else { before + [(lines.size, last)] }
+}
+
+pub spec fn line_meaning(line: [u8]) -> Meaning { words_meaning(line.cut('#').0.word_list()) }
+
+pub spec fn words_meaning(words: [[u8]]) -> Meaning {
+  if words.size == 0 {
+    :blank
+  } else if words[0] == "copy".bytes
+      and words.size == 3
+      and number_of(words[1]) is some(start)
+      and number_of(words[2]) is some(length) {
+    :copy(start, length)
+  } else if words[0] == "insert".bytes and every word in words[1..] { codec.is_hex(word) } {
+    :insert(words[1..].flat_map(bytes_of))
+  } else {
+    :invalid
+  }
+}
+
+pub spec fn number_of(word: [u8]) -> Int? {
+  number = if word.starts_with("0x") { word[2..].parse_digits(16) } else { word.parse_digits(10) }
+  if number is some(n) and n <= 1 << 56 { n } else { none }
+}
+
+pub spec fn bytes_of(word: [u8]) -> [u8] { codec.hex_decoded(word) else [] }
+
+pub spec fn meaning_of(operation: Operation) -> Meaning {
+  match operation {
+    :copy(start, length) => :copy(start, length)
+    :insert(bytes) => :insert(bytes)
+  }
+}

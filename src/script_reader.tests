@@ -1,0 +1,43 @@
+fn problem_in(line: Str) -> Problem? {
+  _ = read(line) catch refusal { return refusal.problem }
+  none
+}
+
+test "blank lines and comments are skipped, but count as lines" {
+  expect read("# a note\ncopy 1 2 # offset 99\n\n \t\ninsert 0a#ff\n#copy 3 4")
+    == Script { operations: [:copy(1, 2), :insert([0x0a])], line_numbers: [2, 5] }
+  expect read("").operations.is_empty()
+}
+
+test "spacing, the case of hex digits and the base of a number are free" {
+  expect read("\tcopy  0x1F\t010\n insert DEad be  eF\ninsert").operations
+    == [:copy(31, 10), :insert([0xde, 0xad, 0xbe, 0xef]), :insert([])]
+}
+
+test "a script from a Windows editor is read" {
+  expect read("\u{feff}copy 1 2\r\ninsert ff\r\n").operations == [:copy(1, 2), :insert([0xff])]
+}
+
+test "a comment needn't be UTF-8" {
+  expect read(concat(["copy 1 2 # caf", [0xe9]])).operations == [:copy(1, 2)]
+}
+
+test "the first bad line is named" {
+  expect read("copy 0 1\n\n# a note\npaste\ncopy") fails Refusal {
+    line_number: 4,
+    problem: :unknown_operation,
+  }
+}
+
+test "each mistake has its own reason" {
+  expect problem_in(each("Copy 1 2", "insertff", "0: copy 1 2", "ff")) == :unknown_operation
+  expect problem_in(each("copy", "copy 1", "copy 1 2 3", "copy 1 # 2")) == :not_start_and_length
+  expect problem_in("copy 0 {each("-1", "+1", "1.5", "ff", "0x", "1,000")}") == :bad_number
+  expect problem_in("insert {each("f", "f f", "abc d", "0xff", "gg")}") == :bad_hex
+}
+
+test "a number that's too large is refused, and never wraps" {
+  expect read("copy 72057594037927936 0").operations == [:copy(1 << 56, 0)]
+  expect problem_in("copy {each("72057594037927937", "18446744073709551616")} 0") == :bad_number
+  expect problem_in("copy 0 0xffffffffffffffff") == :bad_number
+}
