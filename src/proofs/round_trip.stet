@@ -1,0 +1,124 @@
+// Why a written script means the operations that it was written from: by words, lines, then whole.
+part of round_trip
+
+spec fn is_word(text: [u8]) -> Bool {
+  text.size > 0 and every c in text { c > ' ' }
+}
+
+spec fn is_gap(text: [u8]) -> Bool {
+  text.size > 0 and every c in text { c == ' ' }
+}
+
+proof fn word_then_rest(word: [u8], rest: [u8]) {
+  require is_word(word), rest.size > 0, rest[0] == ' '
+  claim (word + rest).word_list() == [word] + rest.word_list()
+  claim ([' '] + word + rest).word_list() == [word] + rest.word_list()
+
+  prove (word + rest).word_start(0) == 0
+  prove (word + rest)[word.size] == ' '
+  prove (word + rest).word_end(1) == word.size
+
+  spec spaced = [' '] + word + rest
+  prove spaced[1] == word[0] and spaced[word.size + 1] == ' '
+  prove spaced.word_start(0) == 1
+  prove spaced.word_end(2) == word.size + 1
+}
+
+proof fn gap_has_no_words(text: [u8]) {
+  require is_gap(text)
+  claim text.word_list().size == 0
+}
+
+proof fn number_is_word(n: Size) {
+  claim is_word(signed_decimal(n)) and grammar.number_of(signed_decimal(n)) == some(n)
+
+  decimal_back(n)
+}
+
+spec fn hex_word(byte: u8) -> [u8] { codec.hex_of([byte]).bytes }
+
+proof fn hex_splits(bytes: [u8], rest: [u8]) {
+  require rest.size > 0, rest[0] == ' '
+  claim (bytes.flat_map(spaced_hex) + rest).word_list() == bytes.map(hex_word) + rest.word_list()
+  claim (bytes.flat_map(spaced_hex) + rest)[0] == ' '
+
+  if bytes.last() is some(last) {
+    codec.hex_digits_match_bytes([last])
+    word_then_rest(hex_word(last), rest)
+    hex_splits(bytes[..bytes.size - 1], spaced_hex(last) + rest)
+  }
+}
+
+proof fn hex_reads_back(bytes: [u8]) {
+  claim every word in bytes.map(hex_word) { codec.is_hex(word) }
+  claim bytes.map(hex_word).flat_map(grammar.bytes_of) == bytes
+
+  if bytes.last() is some(last) {
+    codec.hex_digits_match_bytes([last])
+    hex_reads_back(bytes[..bytes.size - 1])
+    prove bytes.map(hex_word) == bytes[..bytes.size - 1].map(hex_word) + [hex_word(last)]
+  }
+}
+
+proof fn line_means_operation(operation: Operation, offset: Int) {
+  claim line_meaning(line_text(operation, offset)) == meaning_of(operation)
+
+  script_writer.line_has_comment(operation, offset)
+  spec end = gap(operation)
+  gap_has_no_words(end)
+  match operation {
+    :copy(start, length) => {
+      number_is_word(start)
+      number_is_word(length)
+      spec after_start = [' '] + signed_decimal(length) + end
+      word_then_rest(signed_decimal(length), end)
+      word_then_rest(signed_decimal(start), after_start)
+      word_then_rest("copy".bytes, [' '] + signed_decimal(start) + after_start)
+      prove (statement_text(operation) + end).word_list()
+        == ["copy".bytes, signed_decimal(start), signed_decimal(length)]
+    }
+    :insert(bytes) => {
+      hex_splits(bytes, end)
+      hex_reads_back(bytes)
+      word_then_rest("insert".bytes, bytes.flat_map(spaced_hex) + end)
+      prove (statement_text(operation) + end).word_list() == ["insert".bytes] + bytes.map(hex_word)
+      prove (statement_text(operation) + end).word_list()[1..] == bytes.map(hex_word)
+    }
+  }
+}
+
+proof fn script_means_operations(operations: [Operation]) {
+  claim meanings(script_text(operations)) == operations.map(meaning_of) + [Meaning.blank]
+
+  script_writer.script_has_lines(operations)
+  script_starts_with_letter(operations)
+  prove lines_of(script_text(operations)) == script_text(operations).parts('\n')
+  prove every i in 0..operations.size {
+    meanings(script_text(operations))[i] == meaning_of(operations[i])
+  } by {
+    line_means_operation(operations[i], total_length(operations[..i]))
+  }
+
+  prove meanings(script_text(operations))[operations.size] == :blank
+}
+
+// So it can't be mistaken for a byte-order mark.
+proof fn script_starts_with_letter(operations: [Operation]) {
+  claim script_text(operations).size == 0 or script_text(operations)[0] is 'c' | 'i'
+}
+
+proof fn written_lines_are_numbered(operations: [Operation]) {
+  claim numbered_meanings(operations.map(meaning_of) + [Meaning.blank]).size == operations.size
+  claim every i in 0..operations.size {
+    numbered_meanings(operations.map(meaning_of) + [Meaning.blank])[i]
+      == (i + 1, meaning_of(operations[i]))
+  }
+
+  full_lines_are_numbered(operations.map(meaning_of))
+}
+
+proof fn full_lines_are_numbered(lines: [Meaning]) {
+  require not lines.has(:blank)
+  claim numbered_meanings(lines).size == lines.size
+  claim every i in 0..lines.size { numbered_meanings(lines)[i] == (i + 1, lines[i]) }
+}
