@@ -3,17 +3,25 @@ import cli
 import codec
 import io
 import sha256
+import ./patch
 import ./patch_file
 import ./script { Refusal, Script }
+import ./script_reader
 import ./script_writer
 
 // Edits a binary patch as a script of copy and insert operations.
 type Command =
-  | show(patch: cli.File, Check)   // print a patch as a script
-  | build(patch: cli.File, Build)  // build the new file from a patch and the old file
+  | show(patch: cli.File, Check)              // print a patch as a script
+  | compile(script: cli.FileOrDash, Compile)  // turn a script into a patch
+  | build(patch: cli.File, Build)             // build the new file from a patch and the old file
 
 data Check {
   old_file: cli.File?,  // check the patch by building the new file from this one
+}
+
+data Compile {
+  old_file: cli.File?,  // check the patch by building the new file from this one
+  out: cli.File,        // where to save the patch
 }
 
 data Build {
@@ -23,6 +31,7 @@ data Build {
 
 Command is cli.Cli
 Check is cli.Cli { old_file as "--old FILE" }
+Compile is cli.Cli { old_file as "--old FILE", out as "--out FILE" }
 Build is cli.Cli { old_file as "--old FILE", out as "--out FILE" }
 
 type OutputIsInput {}
@@ -43,26 +52,66 @@ fn main() -> u8 {
 
 fn run(command: Command) {
   match command {
-    :show(patch, options) => show(patch.path(), options.old_file?.path())
-    :build(patch, options) => build(patch.path(), options.old_file.path(), options.out.path())
+    :show(file, options) => show(file.path(), options.old_file?.path())
+    :compile(source, options) =>
+      compile(source.path(), options.old_file?.path(), options.out.path())
+    :build(file, options) => build(file.path(), options.old_file.path(), options.out.path())
   }
 }
 
 // The script is printed even if the check fails, so that the line that it names can be looked up.
-fn show(patch: Path, old_path: Path?) {
-  shown = Script.of(patch_file.decode(io.read(patch)))
-  io.with_stdout(add => add(script_writer.write(shown.operations)))
+fn show(patch_path: Path, old_path: Path?) {
+  shown = Script.of(patch_file.decode(io.read(patch_path)))
+  print_script(shown)
   if old_path is some(path) { say(summary(shown.build(io.read(path)))) }
 }
 
-fn build(patch: Path, old_path: Path, out: Path) {
-  if io.is_same_file(out, patch) or io.is_same_file(out, old_path) { fail OutputIsInput {} }
+// Reads standard input if there's no source.
+fn compile(source: Path?, old_path: Path?, out: Path) {
+  refuse_to_overwrite(source, out)
+  refuse_to_overwrite(old_path, out)
+  old_file = read_old_file(old_path)
+  accepted = accept(io.reader_or_stdin(source).read_all(), old_file)
+  io.save(out, patch_file.encode(accepted.operations))
+  print_script(accepted)
+  say(outcome(accepted, old_file))
+}
 
-  shown = Script.of(patch_file.decode(io.read(patch)))
+fn build(patch_path: Path, old_path: Path, out: Path) {
+  refuse_to_overwrite(patch_path, out)
+  refuse_to_overwrite(old_path, out)
+  shown = Script.of(patch_file.decode(io.read(patch_path)))
   old_file = io.read(old_path)
   pieces = shown.build(old_file)
   io.save_or_print(out, add => for piece in pieces { add(piece) })
   say(summary(pieces))
+}
+
+fn refuse_to_overwrite(input: Path?, out: Path) {
+  if input is some(path) and io.is_same_file(path, out) { fail OutputIsInput {} }
+}
+
+fn read_old_file(old_path: Path?) -> List<u8>? { io.read(try old_path) }
+
+// Reads a script, and checks it against the old file if there is one.
+fn accept(text: [u8], old_file: List<u8>?) -> Script {
+  claim if succeeds { result == script_reader.read(text) }
+  claim if succeeds and old_file is some(bytes) {
+    every operation in result.operations { not patch.reads_past(operation, bytes.size) }
+  }
+
+  accepted = script_reader.read(text)
+  if old_file is some(bytes) { _ = accepted.build(bytes) }
+  accepted
+}
+
+fn print_script(shown: Script) {
+  io.with_stdout(add => add(script_writer.write(shown.operations)))
+}
+
+fn outcome(accepted: Script, old_file: List<u8>?) -> Text {
+  bytes = old_file else return "the copies weren't checked, as there's no --old file"
+  summary(accepted.build(bytes))
 }
 
 // Describes the new file, so that the user can compare it with the one that they expect.
