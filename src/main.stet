@@ -1,8 +1,10 @@
 // The handpatch command: its arguments, files and messages.
 import cli
 import codec
+import file_changes
 import io
 import sha256
+import ./editor
 import ./patch
 import ./patch_file
 import ./script { Refusal, Script }
@@ -11,9 +13,10 @@ import ./script_writer
 
 // Edits a binary patch as a script of copy and insert operations.
 type Command =
-  | show(patch: cli.File, Check)              // print a patch as a script
+  | show(patch: cli.File, Check)  // print a patch as a script
+  | edit(patch: cli.File, Check)  // edit a patch in the editor that VISUAL or EDITOR names
   | compile(script: cli.FileOrDash, Compile)  // turn a script into a patch
-  | build(patch: cli.File, Build)             // build the new file from a patch and the old file
+  | build(patch: cli.File, Build)  // build the new file from a patch and the old file
 
 data Check {
   old_file: cli.File?,  // check the patch by building the new file from this one
@@ -42,6 +45,7 @@ fn main() -> u8 {
     return match e {
       Refusal(refusal) => report(1, refusal.message())
       patch_file.Unreadable(reason) => report(1, reason.message)
+      editor.NoEdit(reason) => report(if reason is :no_editor { 2 } else { 1 }, reason.message())
       OutputIsInput(_) => report(2, "--out would overwrite an input")
       io.Error(error) => report(2, "{error}")
     }
@@ -53,6 +57,7 @@ fn main() -> u8 {
 fn run(command: Command) {
   match command {
     :show(file, options) => show(file.path(), options.old_file?.path())
+    :edit(file, options) => edit_patch(file.path(), options.old_file?.path())
     :compile(source, options) =>
       compile(source.path(), options.old_file?.path(), options.out.path())
     :build(file, options) => build(file.path(), options.old_file.path(), options.out.path())
@@ -64,6 +69,46 @@ fn show(patch_path: Path, old_path: Path?) {
   shown = Script.of(patch_file.decode(io.read(patch_path)))
   print_script(shown)
   if old_path is some(path) { say(summary(shown.build(io.read(path)))) }
+}
+
+fn edit_patch(patch_path: Path, old_path: Path?) {
+  // The patch is only ever replaced by the script that was last accepted.
+  claim before file_changes.Snapshot.replace_if_unchanged(_, _, bytes) {
+    last accept returned accepted and bytes == patch_file.file_bytes(accepted.operations)
+  }
+
+  old_file = read_old_file(old_path)
+  snapshot = file_changes.snapshot(patch_path)
+  original = snapshot.bytes else fail io.error(patch_path, :missing)
+  text = editor.open(script_writer.write(patch_file.decode(original)) + editor.help)
+  accepted = accept(text, old_file) catch refusal {
+    say(refusal.message())
+    keep_draft(text)
+    fail editor.NoEdit.refused
+  }
+
+  edited = patch_file.encode(accepted.operations)
+  if edited != original {
+    // This fails if someone else has changed the patch since the editor opened.
+    snapshot.replace_if_unchanged(patch_path, edited) catch e {
+      keep_draft(text)
+      fail e
+    }
+  }
+
+  print_script(accepted)
+  say(if edited == original { "nothing was changed" } else { "the patch is saved" })
+  say(outcome(accepted, old_file))
+}
+
+fn keep_draft(text: Str) {
+  draft = editor.keep_draft(text) catch e {
+    say("couldn't keep your script ({e}), so it's printed instead")
+    Console.print(text)
+    return
+  }
+
+  say(editor.draft_notice(draft))
 }
 
 // Reads standard input if there's no source.

@@ -1,6 +1,8 @@
 // These tests run the real main on a simulated machine.
+import tasks
 import server/scenarios {
-  CommandResult, check_all_or_nothing, read_file, read_file_bytes, run_command, write_file,
+  main_host, becomes_true, start_command, CommandResult, check_all_or_nothing, read_file,
+  read_file_bytes, run_command, write_file,
 }
 import ./patch { Operation }
 
@@ -18,13 +20,45 @@ const checked = "handpatch: the new file has 15 bytes, SHA-256 347c1c7bf52182c9c
 
 const unchecked = "handpatch: the copies weren't checked, as there's no --old file\n"
 
+// Stands in for the shell that runs the user's editor. It copies the script that it's given to
+// seen/N, where N counts its runs from 1. Then it saves saves/N in the script's place, if there is
+// one, and exits with 1 if there's a file named quit. It takes a second, as a person would.
+fn fake_editor(_program: Str) -> u8 {
+  {
+    // This is how std/user tells the shell which file to edit.
+    argument = Env.get("APP_FILE") else panic("the editor was given no file")
+    file: Path = "{argument}"
+    run_number = io.list_names("seen").size + 1
+    io.save("seen/{run_number}", io.read(file), durable: false)
+    _ = tasks.sleep(1s)
+    if io.exists("saves/{run_number}") {
+      io.save(file, io.read("saves/{run_number}"), durable: false)
+    }
+
+    if io.exists("quit") { 1 } else { 0 }
+  } catch e {
+    panic("the fake editor failed: {e}")
+  }
+}
+
 fn with_tool(scene: fn()) {
-  scenarios.run(main, autostart: false, () => {
-    write_file("old", "hello old world")
-    write_file("short", "hello old worl")
-    write_file("p", patch_file.encode(operations))
-    scene()
-  })
+  scenarios.run(
+    main,
+    autostart: false,
+    settings: ["EDITOR=fake", "TMPDIR=drafts"],
+    other_programs: fake_editor,
+    () => {
+      main_host().edit_disk(disk => {
+        disk.folders["seen"] = true
+        disk.folders["drafts"] = true
+      })
+
+      write_file("old", "hello old world")
+      write_file("short", "hello old worl")
+      write_file("p", patch_file.encode(operations))
+      scene()
+    },
+  )
 }
 
 fn past_short_file(line_number: Int) -> Text {
@@ -96,7 +130,7 @@ test "compile names a copy's own line, counting blanks and comments" with scenar
   with_tool(() => {
     expect run_command("compile - --old short --out p", input: "# a note\n\ninsert ff\ncopy 14 1\n")
       == CommandResult { exit_code: 1, stderr: past_short_file(4) }
-    expect read_file_bytes("p") == patch_file.encode(operations)
+    expect is_unchanged()
   })
 }
 
@@ -144,5 +178,130 @@ test "compile and build match a model" (lines: List<Typed>, typed_offset: Int) w
       expect run_command("build q --old old --out new").exit_code == 0
       expect read_file_bytes("new") == new_file
     }
+  })
+}
+
+fn is_unchanged() -> Bool { read_file_bytes("p") == patch_file.encode(operations) }
+
+// Returns what's in each file that's left in the temporary folder.
+fn drafts() -> List<Text> {
+  main_host()
+    .edit_disk(disk => disk.files.filter_map((path, bytes) => if path.starts_with("drafts/") {
+      bytes.utf8_lossy()
+    } else {
+      none
+    }))
+}
+
+test "edit shows the script in the editor, and an unedited one changes nothing" with scenarios {
+  with_tool(() => {
+    expect run_command("edit p --old old")
+      == CommandResult { stdout: shown, stderr: "handpatch: nothing was changed\n" + checked }
+    expect read_file("seen/1") == shown + editor.help
+    expect is_unchanged() and drafts().is_empty()
+  })
+}
+
+test "an edit is saved, and its offsets are worked out again" with scenarios {
+  with_tool(() => {
+    write_file("saves/1", shown.replace("copy 0 6", "copy 0 10").replace("6e 65 77", "21"))
+    expect run_command("edit p") == CommandResult {
+      stdout: "copy 0 10                       # offset 0\n"
+        + "insert 21                       # offset 10\n"
+        + "copy 9 6                        # offset 11\n",
+      stderr: "handpatch: the patch is saved\n" + unchecked,
+    }
+
+    expect read_file_bytes("p") == patch_file.encode([:copy(0, 10), :insert(['!']), :copy(9, 6)])
+    expect drafts().is_empty()
+  })
+}
+
+test "a patch that already reads past the end can be opened and mended" with scenarios {
+  with_tool(() => {
+    write_file("saves/1", "copy 9 5")
+    expect run_command("edit p --old short").exit_code == 0
+    expect read_file_bytes("p") == patch_file.encode([:copy(9, 5)])
+  })
+}
+
+test "a refused edit names its line, leaves the patch alone and keeps the script" with scenarios {
+  with_tool(() => {
+    typed = "# a note\n{each("copy 0 15", "insert f")}\n"
+    write_file("saves/1", typed)
+    edited = run_command("edit p --old short")
+    expect edited.exit_code == 1 and edited.stderr.starts_with("handpatch: line 2: ")
+    expect is_unchanged() and drafts() == [typed]
+
+    (_, some(rest)) = edited.stderr.cut_text("kept in ") else panic("no draft was named")
+    expect read_file(rest.lines()[0]) == typed
+  })
+}
+
+test "a refused script is printed if the disk has no room for it" with scenarios {
+  with_tool(() => {
+    write_file("saves/1", "paste")
+    editing = start_command("edit p")
+    editing.close_input()
+    expect becomes_true(1s, () => read_file("seen/1") is not none)
+    main_host().edit_disk(disk => disk.syncs_before_failure = 0)
+    expect editing.wait_for_exit(1m) == 1
+    expect editing.stdout() == "paste\n"
+  })
+}
+
+test "emptying the script cancels, but one with only comments is an empty patch" with scenarios {
+  with_tool(() => {
+    write_file("saves/1", each("", " \n"))
+    expect run_command("edit p") == CommandResult {
+      exit_code: 1,
+      stderr: "handpatch: the script was emptied, so the patch is unchanged\n",
+    }
+
+    expect is_unchanged()
+
+    write_file("saves/2", editor.help)
+    expect run_command("edit p").exit_code == 0
+    expect read_file_bytes("p") == patch_file.encode([])
+  })
+}
+
+test "an editor that fails changes nothing, and what it saved is kept" with scenarios {
+  with_tool(() => {
+    write_file("quit", "")
+    expect run_command("edit p") == CommandResult {
+      exit_code: 1,
+      stderr: "handpatch: the editor failed, so the patch is unchanged\n",
+    }
+
+    write_file("saves/2", "copy 1 2")
+    edited = run_command("edit p")
+    expect edited.exit_code == 1 and edited.stderr.contains("your script is kept in drafts/")
+    expect is_unchanged() and drafts() == ["copy 1 2"]
+  })
+}
+
+test "edit needs an editor and a patch" with scenarios {
+  with_tool(() => {
+    expect run_command("EDITOR= edit p") == CommandResult {
+      exit_code: 2,
+      stderr: "handpatch: set VISUAL or EDITOR to your editor, or use show and compile\n",
+    }
+
+    expect run_command("edit x")
+      == CommandResult { exit_code: 2, stderr: "handpatch: \"x\": no such file or folder\n" }
+  })
+}
+
+test "of two edits at once, the later is refused and its script is kept" with scenarios {
+  with_tool(() => {
+    write_file("saves/1", "copy 1 1")
+    write_file("saves/2", "copy 2 2")
+    first = start_command("edit p")
+    _ = tasks.sleep(500ms)
+    second = start_command("edit p")
+    expect first.wait_for_exit(1m) == 0 and second.wait_for_exit(1m) == 2
+    expect read_file_bytes("p") == patch_file.encode([:copy(1, 1)])
+    expect drafts() == ["copy 2 2"]
   })
 }

@@ -29,3 +29,19 @@ printf 'hello new world' | cmp - new
 
 expect_exit 0 "$PROGRAM" --help
 expect_text out usage
+
+# These use real programs as the editor.
+unset VISUAL
+export TMPDIR="$PWD"
+cp patch original
+expect_exit 0 env EDITOR=true "$PROGRAM" edit patch --old old
+cmp patch original
+
+expect_exit 1 env EDITOR="sed -i.bak 's/copy 9 6/copy 9 7/'" "$PROGRAM" edit --old old patch < /dev/null
+expect_text err 'line 3: the copy reads past the end'
+cmp patch original
+
+expect_exit 0 env EDITOR='sed -i.bak /^insert/d' "$PROGRAM" edit --old old patch
+expect_text out 'copy 9 6                        # offset 6'
+expect_exit 0 "$PROGRAM" build patch --old old --out new
+printf 'hello  world' | cmp - new
