@@ -2,6 +2,7 @@
 import file_changes
 import io
 import user
+import ./messages { say }
 
 // This goes below the operations, so that their line numbers are the ones that `show` gives.
 pub const help = """
@@ -37,8 +38,30 @@ pub fn open(script: Str) -> Text {
   }
 }
 
-// Saves the script in a new private file, and returns its path.
-pub fn keep_draft(script: Str) -> Path {
+// The file that holds the latest script that couldn't be used, if there's been one.
+pub type Draft { path: Path? = none }
+
+pub fn Draft.new() -> Draft { Draft {} }
+
+// The earlier draft is only removed once this one is safe.
+pub fn Draft.keep(edit self, script: Str) {
+  path = save_in_temp_folder(script) catch e {
+    say("couldn't keep your script ({e}), so it's printed instead")
+    Console.print(script)
+    return
+  }
+
+  @discard()
+  say(draft_notice(path))
+  @path = path
+}
+
+pub fn Draft.discard(edit self) {
+  path = @path.take() else return
+  io.remove(path) catch e { say("couldn't remove an earlier draft: {e}") }
+}
+
+fn save_in_temp_folder(script: Str) -> Path {
   folder = io.temp_folder()
   (name, file) = file_changes.create_temp(folder)
   file.add(script)
@@ -46,4 +69,4 @@ pub fn keep_draft(script: Str) -> Path {
   "{folder}/{name}"
 }
 
-pub fn draft_notice(draft: Path) -> Text { "your script is kept in {draft}" }
+fn draft_notice(draft: Path) -> Text { "your script is kept in {draft}" }

@@ -4,7 +4,9 @@ import codec
 import file_changes
 import io
 import sha256
-import ./editor
+import system
+import ./editor { Draft }
+import ./messages { say }
 import ./patch
 import ./patch_file
 import ./script { Refusal, Script }
@@ -80,35 +82,45 @@ fn edit_patch(patch_path: Path, old_path: Path?) {
   old_file = read_old_file(old_path)
   snapshot = file_changes.snapshot(patch_path)
   original = snapshot.bytes else fail io.error(patch_path, :missing)
-  text = editor.open(script_writer.write(patch_file.decode(original)) + editor.help)
-  accepted = accept(text, old_file) catch refusal {
-    say(refusal.message())
-    keep_draft(text)
-    fail editor.NoEdit.refused
-  }
+  var text = script_writer.write(patch_file.decode(original)) + editor.help, draft = Draft.new()
+  loop {
+    // A refused script is opened again just as it was typed, so that the line's number still holds.
+    text = editor.open(text)
+    accepted = accept(text, old_file) catch refusal {
+      say(refusal.message())
+      draft.keep(text)  // This comes before the question, where the user may press Ctrl-C.
+      if wants_to_edit_again() { continue }
+      fail editor.NoEdit.refused
+    }
 
-  edited = patch_file.encode(accepted.operations)
-  if edited != original {
-    // This fails if someone else has changed the patch since the editor opened.
+    edited = patch_file.encode(accepted.operations)
+
+    // This fails if someone else has changed the patch since the editor opened. It's done even for
+    // the same bytes, since an earlier run may have been stopped before they reached the disk.
     snapshot.replace_if_unchanged(patch_path, edited) catch e {
-      keep_draft(text)
+      draft.keep(text)
       fail e
     }
-  }
 
-  print_script(accepted)
-  say(if edited == original { "nothing was changed" } else { "the patch is saved" })
-  say(outcome(accepted, old_file))
-}
-
-fn keep_draft(text: Str) {
-  draft = editor.keep_draft(text) catch e {
-    say("couldn't keep your script ({e}), so it's printed instead")
-    Console.print(text)
+    draft.discard()
+    print_script(accepted)
+    say(if edited == original { "nothing was changed" } else { "the patch is saved" })
+    say(outcome(accepted, old_file))
     return
   }
+}
 
-  say(editor.draft_notice(draft))
+// The end of the input means no, so that a run with nobody at the keyboard stops.
+fn wants_to_edit_again() -> Bool {
+  loop {
+    say("edit it again? [Y/n]")
+    answer = io.read_stdin_line(system.no_limit) else return false
+    match answer.trim().utf8_lossy().lower_ascii() {
+      "" | "y" | "yes" => return true
+      "n" | "no" => return false
+      else => {}
+    }
+  }
 }
 
 // Reads standard input if there's no source.
@@ -165,9 +177,6 @@ fn summary(pieces: [[u8]]) -> Text {
   for piece in pieces { hash.add(piece) }
   "the new file has {hash.size().with_noun("byte", "bytes")}, SHA-256 {codec.hex(hash.digest())}"
 }
-
-// Messages go to standard error, so that standard output has only a script.
-fn say(message: Str) { io.print_error("handpatch: {message}") }
 
 fn report(exit_code: u8, message: Str) -> u8 {
   say(message)

@@ -20,14 +20,18 @@ const checked = "handpatch: the new file has 15 bytes, SHA-256 347c1c7bf52182c9c
 
 const unchecked = "handpatch: the copies weren't checked, as there's no --old file\n"
 
+// This is how std/user tells the shell which file to edit.
+fn file_to_edit() -> Path {
+  argument = Env.get("APP_FILE") else panic("the editor was given no file")
+  "{argument}"
+}
+
 // Stands in for the shell that runs the user's editor. It copies the script that it's given to
 // seen/N, where N counts its runs from 1. Then it saves saves/N in the script's place, if there is
 // one, and exits with 1 if there's a file named quit. It takes a second, as a person would.
 fn fake_editor(_program: Str) -> u8 {
   {
-    // This is how std/user tells the shell which file to edit.
-    argument = Env.get("APP_FILE") else panic("the editor was given no file")
-    file: Path = "{argument}"
+    file = file_to_edit()
     run_number = io.list_names("seen").size + 1
     io.save("seen/{run_number}", io.read(file), durable: false)
     _ = tasks.sleep(1s)
@@ -304,4 +308,56 @@ test "of two edits at once, the later is refused and its script is kept" with sc
     expect read_file_bytes("p") == patch_file.encode([:copy(1, 1)])
     expect drafts() == ["copy 2 2"]
   })
+}
+
+test "a refused script can be edited again, as it was typed" with scenarios {
+  with_tool(() => {
+    write_file("saves/1", "\ncopy 0 15 # offset 7")
+    write_file("saves/2", "copy 0 14")
+    edited = run_command("edit p --old short", input: each("\n", "y\n", "what?\n Yes \n"))
+    expect edited.exit_code == 0 and edited.stderr.starts_with(past_short_file(2))
+    expect read_file("seen/2") == "\ncopy 0 15 # offset 7"
+    expect read_file_bytes("p") == patch_file.encode([:copy(0, 14)])
+    expect drafts().is_empty()
+  })
+}
+
+test "giving up after two tries keeps just the latest script" with scenarios {
+  with_tool(() => {
+    write_file("saves/1", "first")
+    write_file("saves/2", "second")
+    expect run_command("edit p", input: each("y\nn\n", "y\n")).exit_code == 1
+    expect read_file("seen/3") is none
+    expect is_unchanged() and drafts() == ["second"]
+  })
+}
+
+test "being killed at the question loses nothing" with scenarios {
+  with_tool(() => {
+    write_file("saves/1", "paste")
+    editing = start_command("edit p")
+    expect becomes_true(1m, () => editing.stderr().contains("edit it again?"))
+    editing.signal(:kill)
+    _ = editing.wait_for_exit(1s)
+    expect is_unchanged() and drafts() == ["paste"]
+  })
+}
+
+// The disk may fail under this editor too, and then it exits with 1.
+fn shortening_editor(_program: Str) -> u8 {
+  io.save(file_to_edit(), "copy 1 2", durable: false) catch _ { return 1 }
+  0
+}
+
+test "whatever fails, edit leaves the earlier patch or the whole new one" with scenarios {
+  scenarios.run(
+    main,
+    autostart: false,
+    settings: ["EDITOR=fake"],
+    other_programs: shortening_editor,
+    () => {
+      write_file("p", patch_file.encode(operations))
+      check_all_or_nothing("edit p", reads: ["show p"])
+    },
+  )
 }

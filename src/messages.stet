@@ -1,0 +1,4 @@
+import io
+
+// Messages go to standard error, so that standard output has only a script.
+pub fn say(message: Str) { io.print_error("handpatch: {message}") }
