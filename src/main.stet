@@ -39,6 +39,7 @@ Check is cli.Cli { old_file as "--old FILE" }
 Compile is cli.Cli { old_file as "--old FILE", out as "--out FILE" }
 Build is cli.Cli { old_file as "--old FILE", out as "--out FILE" }
 
+type BlankScript {}
 type OutputIsInput {}
 
 fn main() -> u8 {
@@ -48,6 +49,7 @@ fn main() -> u8 {
       Refusal(refusal) => report(1, refusal.message())
       patch_file.Unreadable(reason) => report(1, reason.message)
       editor.NoEdit(reason) => report(if reason is :no_editor { 2 } else { 1 }, reason.message())
+      BlankScript(_) => report(1, "the script is blank. For an empty patch, write just a comment")
       OutputIsInput(_) => report(2, "--out would overwrite an input")
       io.Error(error) => report(2, "{error}")
     }
@@ -128,7 +130,12 @@ fn compile(source: Path?, old_path: Path?, out: Path) {
   refuse_to_overwrite(source, out)
   refuse_to_overwrite(old_path, out)
   old_file = read_old_file(old_path)
-  accepted = accept(io.reader_or_stdin(source).read_all(), old_file)
+  text = io.reader_or_stdin(source).read_all()
+
+  // This is what a pipe gives when the command before it fails, and it would wipe out the patch.
+  if text.trim().is_empty() { fail BlankScript {} }
+
+  accepted = accept(text, old_file)
   io.save(out, patch_file.encode(accepted.operations))
   print_script(accepted)
   say(outcome(accepted, old_file))
@@ -162,8 +169,10 @@ fn accept(text: [u8], old_file: List<u8>?) -> Script {
   accepted
 }
 
+// An empty patch gets a comment, since `compile` refuses a blank script.
 fn print_script(shown: Script) {
-  io.with_stdout(add => add(script_writer.write(shown.operations)))
+  text = script_writer.write(shown.operations)
+  io.with_stdout(add => if text.is_empty() { add("# no operations\n") } else { add(text) })
 }
 
 fn outcome(accepted: Script, old_file: List<u8>?) -> Text {

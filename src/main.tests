@@ -138,6 +138,17 @@ test "compile names a copy's own line, counting blanks and comments" with scenar
   })
 }
 
+test "compile refuses a blank script, but an empty patch comes back from its own" with scenarios {
+  with_tool(() => {
+    expect run_command("compile - --out p", input: each("", "\n")).exit_code == 1
+    expect is_unchanged()
+
+    write_file("empty", patch_file.encode([]))
+    expect run_command("compile - --out p", input: run_command("show empty").stdout).exit_code == 0
+    expect read_file_bytes("p") == read_file_bytes("empty")
+  })
+}
+
 test "whatever fails, compile leaves the earlier patch or the whole new one" with scenarios {
   with_tool(() => check_all_or_nothing("compile - --out p", input: "copy 1 2\n"))
 }
@@ -148,7 +159,7 @@ type Typed = copy(Near, Near) | insert(u8) | comment
 
 test "compile and build match a model" (lines: List<Typed>, typed_offset: Int) with scenarios {
   old_file = "hello old world".bytes
-  var text = "", new_file = List<u8>(), comments = List<Text>(), bad_line: Int? = none
+  var text = "# a heading\n", new_file = List<u8>(), comments = List<Text>(), bad_line: Int? = none
   for index, line in lines {
     if line is not :comment { comments.push(" offset {new_file.size}") }
     match line {
@@ -158,7 +169,7 @@ test "compile and build match a model" (lines: List<Typed>, typed_offset: Int) w
           if at < old_file.size {
             new_file.push(old_file[at])
           } else {
-            bad_line = bad_line else (index + 1)
+            bad_line = bad_line else (index + 2)
           }
         }
       }
@@ -178,7 +189,8 @@ test "compile and build match a model" (lines: List<Typed>, typed_offset: Int) w
       expect compiled.exit_code == 1 and read_file("q") is none
       expect compiled.stderr.starts_with("handpatch: line {line_number}: the copy reads past")
     } else {
-      expect compiled.stdout.lines().map(line => "{line.cut('#').1 else "missing"}") == comments
+      printed = compiled.stdout.lines().map(line => "{line.cut('#').1 else "missing"}")
+      expect printed == if comments.is_empty() { [" no operations"] } else { comments }
       expect run_command("build q --old old --out new").exit_code == 0
       expect read_file_bytes("new") == new_file
     }
