@@ -18,7 +18,6 @@ pub proof fn script_reads_back(operations: List<Operation>) {
   script_means_operations(operations)
   written_lines_are_numbered(operations)
   spec back = read(write(operations))
-  prove entries(back.operations, back.line_numbers).size == operations.size
   prove every i in 0..operations.size {
     entries(back.operations, back.line_numbers)[i] == (i + 1, meaning_of(operations[i]))
       and back.operations[i] == operations[i]
@@ -51,16 +50,6 @@ pub proof fn comments_are_ignored(first: [u8], second: [u8]) {
   require every i, line in lines_of(first) { line.cut('#').0 == lines_of(second)[i].cut('#').0 }
   claim if read(first) returns script { read(second) == script }
 
+  // A line's meaning depends only on what comes before its first #.
   prove meanings(first) == meanings(second)
-
-  if read(first) returns script {
-    spec other = read(second)
-    prove entries(script.operations, script.line_numbers).size == script.operations.size
-    prove every i in 0..script.operations.size {
-      entries(script.operations, script.line_numbers)[i]
-          == entries(other.operations, other.line_numbers)[i]
-        and script.operations[i] == other.operations[i]
-        and script.line_numbers[i] == other.line_numbers[i]
-    }
-  }
 }

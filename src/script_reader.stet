@@ -73,11 +73,7 @@ fn read_hex(words: [[u8]]) -> List<u8> {
   claim if succeeds { result == words.flat_map(grammar.bytes_of) }
 
   var bytes = List<u8>()
-  for i, word in words {
-    invariant bytes == words[..i].flat_map(grammar.bytes_of)
-
-    bytes.append(codec.from_hex(word) else fail Problem.bad_hex)
-  }
+  for word in words { bytes.append(codec.from_hex(word) else fail Problem.bad_hex) }
 
   bytes
 }

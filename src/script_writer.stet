@@ -31,9 +31,7 @@ fn statement(operation: Operation) -> Text {
     :copy(start, length) => "copy {start} {length}"
     :insert(bytes) => {
       var text = "insert"
-      for i, byte in bytes {
-        invariant text == "insert" + bytes[..i].flat_map(spaced_hex)
-
+      for byte in bytes {
         text.push(' ')
         codec.add_hex(edit text, [byte])
       }

@@ -13,15 +13,6 @@ proof fn word_then_rest(word: [u8], rest: [u8]) {
   require is_word(word), rest.size > 0, rest[0] == ' '
   claim (word + rest).word_list() == [word] + rest.word_list()
   claim ([' '] + word + rest).word_list() == [word] + rest.word_list()
-
-  prove (word + rest).word_start(0) == 0
-  prove (word + rest)[word.size] == ' '
-  prove (word + rest).word_end(1) == word.size
-
-  spec spaced = [' '] + word + rest
-  prove spaced[1] == word[0] and spaced[word.size + 1] == ' '
-  prove spaced.word_start(0) == 1
-  prove spaced.word_end(2) == word.size + 1
 }
 
 proof fn gap_has_no_words(text: [u8]) {
@@ -31,8 +22,6 @@ proof fn gap_has_no_words(text: [u8]) {
 
 proof fn number_is_word(n: Size) {
   claim is_word(signed_decimal(n)) and grammar.number_of(signed_decimal(n)) == some(n)
-
-  decimal_back(n)
 }
 
 spec fn hex_word(byte: u8) -> [u8] { codec.hex_of([byte]).bytes }
@@ -44,7 +33,6 @@ proof fn hex_splits(bytes: [u8], rest: [u8]) {
 
   if bytes.last() is some(last) {
     codec.hex_digits_match_bytes([last])
-    word_then_rest(hex_word(last), rest)
     hex_splits(bytes[..bytes.size - 1], spaced_hex(last) + rest)
   }
 }
@@ -56,7 +44,6 @@ proof fn hex_reads_back(bytes: [u8]) {
   if bytes.last() is some(last) {
     codec.hex_digits_match_bytes([last])
     hex_reads_back(bytes[..bytes.size - 1])
-    prove bytes.map(hex_word) == bytes[..bytes.size - 1].map(hex_word) + [hex_word(last)]
   }
 }
 
@@ -72,7 +59,7 @@ proof fn line_means_operation(operation: Operation, offset: Int) {
       number_is_word(length)
       spec after_start = [' '] + signed_decimal(length) + end
       word_then_rest(signed_decimal(length), end)
-      word_then_rest(signed_decimal(start), after_start)
+      word_then_rest(signed_decimal(start), after_start)  // The words come off from right to left.
       word_then_rest("copy".bytes, [' '] + signed_decimal(start) + after_start)
       prove (statement_text(operation) + end).word_list()
         == ["copy".bytes, signed_decimal(start), signed_decimal(length)]
@@ -80,7 +67,6 @@ proof fn line_means_operation(operation: Operation, offset: Int) {
     :insert(bytes) => {
       hex_splits(bytes, end)
       hex_reads_back(bytes)
-      word_then_rest("insert".bytes, bytes.flat_map(spaced_hex) + end)
       prove (statement_text(operation) + end).word_list() == ["insert".bytes] + bytes.map(hex_word)
       prove (statement_text(operation) + end).word_list()[1..] == bytes.map(hex_word)
     }
@@ -92,14 +78,11 @@ proof fn script_means_operations(operations: [Operation]) {
 
   script_writer.script_has_lines(operations)
   script_starts_with_letter(operations)
-  prove lines_of(script_text(operations)) == script_text(operations).parts('\n')
   prove every i in 0..operations.size {
     meanings(script_text(operations))[i] == meaning_of(operations[i])
   } by {
     line_means_operation(operations[i], total_length(operations[..i]))
   }
-
-  prove meanings(script_text(operations))[operations.size] == :blank
 }
 
 // So it can't be mistaken for a byte-order mark.
@@ -113,12 +96,4 @@ proof fn written_lines_are_numbered(operations: [Operation]) {
     numbered_meanings(operations.map(meaning_of) + [Meaning.blank])[i]
       == (i + 1, meaning_of(operations[i]))
   }
-
-  full_lines_are_numbered(operations.map(meaning_of))
-}
-
-proof fn full_lines_are_numbered(lines: [Meaning]) {
-  require not lines.has(:blank)
-  claim numbered_meanings(lines).size == lines.size
-  claim every i in 0..lines.size { numbered_meanings(lines)[i] == (i + 1, lines[i]) }
 }

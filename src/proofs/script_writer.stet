@@ -19,7 +19,6 @@ proof fn lines_then_rest(operations: [Operation], rest: [u8]) {
     before = operations[..operations.size - 1]
     line = line_text(last, total_length(before))
     line_has_comment(last, total_length(before))
-    parts_join(line, '\n', rest)
     lines_then_rest(before, line + ['\n'] + rest)
   }
 }
@@ -41,24 +40,8 @@ pub proof fn line_has_comment(operation: Operation, offset: Int) {
   claim line_text(operation, offset).cut('#').1 == some(" offset ".bytes + signed_decimal(offset))
 
   statement_is_plain(operation)
-  gap_is_spaces(operation)
 }
 
 proof fn statement_is_plain(operation: Operation) {
   claim every c in statement_text(operation) { c != '#' and c != '\n' }
-
-  if operation is :insert(bytes) { hex_is_plain(bytes) }
-}
-
-proof fn hex_is_plain(bytes: [u8]) {
-  claim every c in bytes.flat_map(spaced_hex) { c != '#' and c != '\n' }
-
-  if bytes.last() is some(last) {
-    codec.hex_digits_match_bytes([last])
-    hex_is_plain(bytes[..bytes.size - 1])
-  }
-}
-
-pub proof fn gap_is_spaces(operation: Operation) {
-  claim every c in gap(operation) { c == ' ' }
 }
