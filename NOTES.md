@@ -15,3 +15,24 @@
 5. A copy that reads past the end of the old file is refused, and I'm told its line's number.
 6. A refused, canceled or interrupted edit leaves my patch as it was.
 7. If the script that I saved can't be used, I don't lose what I typed.
+
+## Other rules
+- Without `--old`, copies can't be checked. The patch is saved, with a message that says so.
+- A line's number counts blank lines and comments. For a patch file, it's the line that `show` prints.
+- A mistake in a script's syntax is reported before any copy that reads past the end.
+- A start or a length can be up to 2^56. Empty copies and inserts are allowed and kept, but an empty
+  copy that starts beyond the end of the old file is refused.
+- Neighboring operations are never merged, and a long insert is never split over lines.
+- Your own comments aren't saved in the patch.
+- A blank script is refused, and cancels an edit. One with only comments is an empty patch, which is
+  printed as `# no operations`.
+- A refused script is opened again as it was typed, with its offsets untouched. Enter means yes at
+  that question, and the end of the input means no.
+- Only the latest refused script of an edit is kept, and it's removed once a later try is saved. If it
+  can't be kept, it's printed. To carry on from it later, use `compile`.
+- If the editor exits with an error, as with vim's `:cq`, the edit is canceled. Anything that it saved
+  is kept in a temporary file.
+- If someone else changes the patch while it's in the editor, their version stays, and yours is kept
+  in a temporary file.
+- `--out` replaces an existing file, but never one that the command line names as an input.
+- Scripts go to standard output, and messages to standard error.
