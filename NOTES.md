@@ -24,8 +24,9 @@
   copy that starts beyond the end of the old file is refused.
 - Neighboring operations are never merged, and a long insert is never split over lines.
 - Your own comments aren't saved in the patch.
-- A blank script is refused, and cancels an edit. One with only comments is an empty patch, which is
-  printed as `# no operations`.
+- A blank script is refused, and cancels an edit. It's blank if it has only white space, in Unicode's
+  sense, and byte-order marks. One with only comments is an empty patch, which is printed as
+  `# no operations`.
 - A refused script is opened again as it was typed, with its offsets untouched. Enter means yes at
   that question, and the end of the input means no.
 - Only the latest refused script of an edit is kept, and it's removed once a later try is saved. If it

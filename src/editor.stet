@@ -30,8 +30,7 @@ pub fn NoEdit.message(self) -> Text {
 // Returns the script as the user saved it.
 pub fn open(script: Str) -> Text {
   match user.any_editor(script, io.temp_folder(), ".txt") {
-    // A blank file would be a valid patch, but more likely the user gave up or the editor crashed.
-    :saved(text) => if text.is_blank() { fail NoEdit.emptied } else { text }
+    :saved(text) => text
     :no_editor => fail NoEdit.no_editor
     :failed(_) => fail NoEdit.editor_failed
     :draft_left(draft, _) => fail NoEdit.draft_left(draft)

@@ -4,6 +4,11 @@ import ./patch { Operation }
 
 pub spec type Meaning = blank | copy(start: Int, length: Int) | insert(List<u8>) | invalid
 
+// Whether there's nothing to see: only white space, in Unicode's sense, and byte-order marks.
+pub spec fn is_blank(text: [u8]) -> Bool {
+  is_utf8(text) and every char in utf8_chars(text) { is_blank_char(char) }
+}
+
 // The meaning of each line.
 pub spec fn meanings(text: [u8]) -> [Meaning] { lines_of(text).map(line_meaning) }
 

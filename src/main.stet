@@ -5,12 +5,11 @@ import file_changes
 import io
 import sha256
 import system
+import ./acceptance { Blank, accept }
 import ./editor { Draft }
 import ./messages { say }
-import ./patch
 import ./patch_file
 import ./script { Refusal, Script }
-import ./script_reader
 import ./script_writer
 
 // Edits a binary patch as a script of copy and insert operations.
@@ -39,7 +38,6 @@ Check is cli.Cli { old_file as "--old FILE" }
 Compile is cli.Cli { old_file as "--old FILE", out as "--out FILE" }
 Build is cli.Cli { old_file as "--old FILE", out as "--out FILE" }
 
-type BlankScript {}
 type OutputIsInput {}
 
 fn main() -> u8 {
@@ -49,7 +47,7 @@ fn main() -> u8 {
       Refusal(refusal) => report(1, refusal.message())
       patch_file.Unreadable(reason) => report(1, reason.message)
       editor.NoEdit(reason) => report(if reason is :no_editor { 2 } else { 1 }, reason.message())
-      BlankScript(_) => report(1, "the script is blank. For an empty patch, write just a comment")
+      Blank(_) => report(1, "the script is blank. For an empty patch, write just a comment")
       OutputIsInput(_) => report(2, "--out would overwrite an input")
       io.Error(error) => report(2, "{error}")
     }
@@ -88,7 +86,8 @@ fn edit_patch(patch_path: Path, old_path: Path?) {
   loop {
     // A refused script is opened again just as it was typed, so that the line's number still holds.
     text = editor.open(text)
-    accepted = accept(text, old_file) catch refusal {
+    accepted = accept(text, old_file) catch e {
+      Refusal(refusal) = e else fail editor.NoEdit.emptied
       say(refusal.message())
       draft.keep(text)  // This comes before the question, where the user may press Ctrl-C.
       if wants_to_edit_again() { continue }
@@ -131,10 +130,6 @@ fn compile(source: Path?, old_path: Path?, out: Path) {
   refuse_to_overwrite(old_path, out)
   old_file = read_old_file(old_path)
   text = io.reader_or_stdin(source).read_all()
-
-  // This is what a pipe gives when the command before it fails, and it would wipe out the patch.
-  if text.trim().is_empty() { fail BlankScript {} }
-
   accepted = accept(text, old_file)
   io.save(out, patch_file.encode(accepted.operations))
   print_script(accepted)
@@ -156,18 +151,6 @@ fn refuse_to_overwrite(input: Path?, out: Path) {
 }
 
 fn read_old_file(old_path: Path?) -> List<u8>? { io.read(try old_path) }
-
-// Reads a script, and checks it against the old file if there is one.
-fn accept(text: [u8], old_file: List<u8>?) -> Script {
-  claim if succeeds { result == script_reader.read(text) }
-  claim if succeeds and old_file is some(bytes) {
-    every operation in result.operations { not patch.reads_past(operation, bytes.size) }
-  }
-
-  accepted = script_reader.read(text)
-  if old_file is some(bytes) { _ = accepted.build(bytes) }
-  accepted
-}
 
 // An empty patch gets a comment, since `compile` refuses a blank script.
 fn print_script(shown: Script) {

@@ -20,6 +20,9 @@ const checked = "handpatch: the new file has 15 bytes, SHA-256 347c1c7bf52182c9c
 
 const unchecked = "handpatch: the copies weren't checked, as there's no --old file\n"
 
+// A Windows editor saves an empty file as a byte-order mark.
+const blank_scripts: List<Text> = ["", "\n", " \n", "\u{feff}", "\u{feff}\r\n", "\u{a0}\u{200b}"]
+
 // This is how std/user tells the shell which file to edit.
 fn file_to_edit() -> Path {
   argument = Env.get("APP_FILE") else panic("the editor was given no file")
@@ -140,7 +143,11 @@ test "compile names a copy's own line, counting blanks and comments" with scenar
 
 test "compile refuses a blank script, but an empty patch comes back from its own" with scenarios {
   with_tool(() => {
-    expect run_command("compile - --out p", input: each("", "\n")).exit_code == 1
+    expect run_command("compile - --out p", input: each(blank_scripts)) == CommandResult {
+      exit_code: 1,
+      stderr: "handpatch: the script is blank. For an empty patch, write just a comment\n",
+    }
+
     expect is_unchanged()
 
     write_file("empty", patch_file.encode([]))
@@ -268,7 +275,7 @@ test "a refused script is printed if the disk has no room for it" with scenarios
 
 test "emptying the script cancels, but one with only comments is an empty patch" with scenarios {
   with_tool(() => {
-    write_file("saves/1", each("", " \n"))
+    write_file("saves/1", each(blank_scripts))
     expect run_command("edit p") == CommandResult {
       exit_code: 1,
       stderr: "handpatch: the script was emptied, so the patch is unchanged\n",
