@@ -96,6 +96,16 @@ test "build saves nothing if a copy reads past the end" with scenarios {
   })
 }
 
+test "of several copies that read past the end, every command names the first" with scenarios {
+  with_tool(() => {
+    write_file("p", patch_file.encode([:copy(0, 14), :copy(15, 0), :copy(0, 99)]))
+    write_file("script", run_command("show p").stdout)
+    command = each("show p", "edit p", "build p --out new", "compile script --out new")
+    refused = run_command("{command} --old short")
+    expect refused.exit_code == 1 and refused.stderr.starts_with(past_short_file(2))
+  })
+}
+
 test "no command overwrites its inputs" with scenarios {
   with_tool(() => {
     expect run_command("{each("build", "compile")} p --old old --out {each("p", "./old")}")

@@ -13,7 +13,11 @@ pub type Problem =
   | bad_hex
   | past_end(old_size: Size)
 
-pub fn Refusal.message(self) -> Text { "line {@line_number}: {@problem.message()}" }
+pub fn Refusal.message(self) -> Text {
+  claim result.bytes.starts_with("line ".bytes + signed_decimal(@line_number) + ": ".bytes)
+
+  "line {@line_number}: {@problem.message()}"
+}
 
 fn Problem.message(self) -> Text {
   match self {
@@ -39,10 +43,12 @@ pub fn Script.of(take operations: List<Operation>) -> Script {
 pub fn Script.build(self, old_file: [u8]) -> List<[u8]> {
   claim if succeeds { result == patch.build(@operations, old_file) }
   claim fails == any operation in @operations { patch.reads_past(operation, old_file.size) }
-  claim if fails Refusal { line_number, .. } {
-    any i in 0..@operations.size {
-      @line_numbers[i] == line_number and patch.reads_past(@operations[i], old_file.size)
-    }
+
+  // It names the first such copy, and the old file's true size.
+  claim if fails Refusal { line_number, problem } {
+    @operations.find_where(operation => patch.reads_past(operation, old_file.size)) is some(first)
+      and line_number == @line_numbers[first]
+      and problem == :past_end(old_file.size)
   }
 
   patch.build(@operations, old_file) catch past_end {
