@@ -1,8 +1,12 @@
 // Decides whether a script that a person supplied may become a patch, for `edit` and `compile`.
-import ./grammar
+import ./grammar {
+  Meaning, ends_beyond, is_blank, lines_of, meanings, numbered_meanings, refused_line,
+}
 import ./patch
-import ./script { Script }
+import ./script { Refusal, Script }
 import ./script_reader
+
+part proofs/acceptance
 
 // A blank script would read as an empty patch. But it's what a pipe gives when the command before
 // it fails, and what's left when an editor crashes or the user gives up.
@@ -10,14 +14,28 @@ pub data Blank {}
 
 // Reads a script, and checks it against the old file if there is one.
 pub fn accept(text: [u8], old_file: List<u8>?) -> Script {
-  claim (fails Blank) == grammar.is_blank(text)
+  claim succeeds == (not is_blank(text) and refused_line(text, old_file) is none)
+  claim (fails Blank) == is_blank(text)
+  claim if fails Refusal { line_number, problem } {
+    refused_line(text, old_file) == some(line_number)
+      and (meanings(text).has(:invalid) or problem is :past_end(_))
+  }
+
   claim if succeeds { result == script_reader.read(text) }
   claim if succeeds and old_file is some(bytes) {
     every operation in result.operations { not patch.reads_past(operation, bytes.size) }
   }
 
+  // Nobody empties a patch by accident: that takes a script with a comment in it.
+  claim if succeeds { result.operations.size > 0 or text.has('#') }
+
   if text.utf8() is some(decoded) and decoded.is_blank() { fail Blank {} }
   accepted = script_reader.read(text)
-  if old_file is some(bytes) { _ = accepted.build(bytes) }
+  proof if accepted.operations.is_empty() and not text.has('#') { no_words_is_blank(text) }
+  if old_file is some(bytes) {
+    proof first_copy_has_first_line(accepted, meanings(text), bytes.size)
+    _ = accepted.build(bytes)
+  }
+
   accepted
 }

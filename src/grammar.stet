@@ -23,6 +23,19 @@ pub spec fn numbered_meanings(lines: [Meaning]) -> [(Int, Meaning)] {
   if last is :blank { before } else { before + [(lines.size, last)] }
 }
 
+// The line that a script is refused for, if any. An invalid line comes before a copy that reads
+// past the end, and copies aren't checked if there's no old file.
+pub spec fn refused_line(text: [u8], old_file: List<u8>?) -> Int? {
+  if meanings(text).find(:invalid) is some(index) { return index + 1 }
+  bytes = old_file else return none
+  index = meanings(text).find_where(meaning => ends_beyond(meaning, bytes.size)) else return none
+  index + 1
+}
+
+pub spec fn ends_beyond(meaning: Meaning, old_size: Int) -> Bool {
+  meaning is :copy(start, length) and start + length > old_size
+}
+
 pub spec fn line_meaning(line: [u8]) -> Meaning { words_meaning(line.cut('#').0.word_list()) }
 
 pub spec fn words_meaning(words: [[u8]]) -> Meaning {

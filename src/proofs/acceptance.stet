@@ -1,0 +1,83 @@
+// What the lines of a script say about its operations, and about whether it's blank.
+part of acceptance
+
+// The first operation that reads past the end is on the first line that does.
+proof fn first_copy_has_first_line(script: Script, lines: [Meaning], old_size: Int) {
+  require script_reader.entries(script.operations, script.line_numbers) == numbered_meanings(lines)
+  claim match script.operations.find_where(operation => patch.reads_past(operation, old_size)) {
+    some(first) =>
+      lines.find_where(line => ends_beyond(line, old_size)) == some(script.line_numbers[first] - 1)
+    none => lines.find_where(line => ends_beyond(line, old_size)) is none
+  }
+
+  first_entry_has_first_line(lines, old_size)
+  prove every i, operation in script.operations {
+    numbered_meanings(lines)[i] == (script.line_numbers[i], grammar.meaning_of(operation))
+      and ends_beyond(numbered_meanings(lines)[i].1, old_size)
+        == patch.reads_past(operation, old_size)
+  }
+}
+
+proof fn first_entry_has_first_line(lines: [Meaning], old_size: Int) {
+  claim match numbered_meanings(lines).find_where(entry => ends_beyond(entry.1, old_size)) {
+    some(first) => lines.find_where(line => ends_beyond(line, old_size))
+      == some(numbered_meanings(lines)[first].0 - 1)
+    none => lines.find_where(line => ends_beyond(line, old_size)) is none
+  }
+
+  if lines.size > 0 {
+    first_entry_has_first_line(lines[..lines.size - 1], old_size)
+  }
+}
+
+spec fn is_all_space(text: [u8]) -> Bool {
+  every c in text { c is ' ' | '\t' | '\n' | '\r' | 0x0c }
+}
+
+proof fn no_words_is_blank(text: [u8]) {
+  require numbered_meanings(meanings(text)).size == 0, not text.has('#')
+  claim is_blank(text)
+
+  spec mark: [u8] = [0xef, 0xbb, 0xbf]
+  spec body = if text.starts_with(mark) { text[3..] } else { text }
+  no_entries_means_blank_lines(meanings(text))
+  prove every i, line in body.parts('\n') {
+    meanings(text)[i] is :blank and grammar.line_meaning(line) is :blank
+  }
+
+  blank_lines_are_space(body)
+  space_is_blank(body)
+  if text.starts_with(mark) {
+    prove text == mark + body
+    prove is_utf8(mark) and utf8_chars(mark) == [0xfeff]
+    utf8_join(mark, body)
+    utf8_chars_join(mark, body)
+  }
+}
+
+proof fn no_entries_means_blank_lines(lines: [Meaning]) {
+  require numbered_meanings(lines).size == 0
+  claim every line in lines { line is :blank }
+
+  if lines.size > 0 { no_entries_means_blank_lines(lines[..lines.size - 1]) }
+}
+
+proof fn blank_lines_are_space(text: [u8]) {
+  require not text.has('#'), every line in text.parts('\n') { grammar.line_meaning(line) is :blank }
+  claim is_all_space(text)
+  decreases text.size
+
+  spec end = text.find_or_end('\n')
+  prove text.parts('\n')[0] == text[..end]
+  prove text[..end].cut('#').0 == text[..end]
+  prove text[..end].word_list().size == 0
+  prove is_all_space(text[..end])
+  if end < text.size { blank_lines_are_space(text[end + 1..]) }
+}
+
+proof fn space_is_blank(text: [u8]) {
+  require is_all_space(text)
+  claim is_blank(text)
+
+  if text.size > 0 { space_is_blank(text[1..]) }
+}
