@@ -4,17 +4,6 @@ import io
 import user
 import ./messages { say }
 
-// This goes below the operations, so that their line numbers are the ones that `show` gives.
-pub const help = """
-
-  # copy START LENGTH   copies bytes from the old file. Write 16 or 0x10.
-  # insert 0a ff ...    inserts bytes, given in hex.
-  #
-  # Text after a # is ignored, and the offsets are worked out again when you save.
-  # To cancel, delete everything, including these comments.
-
-  """
-
 pub type NoEdit = no_editor | editor_failed | draft_left(Path) | emptied | refused
 
 pub fn NoEdit.message(self) -> Text {

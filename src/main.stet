@@ -82,7 +82,7 @@ fn edit_patch(patch_path: Path, old_path: Path?) {
   old_file = read_old_file(old_path)
   snapshot = file_changes.snapshot(patch_path)
   original = snapshot.bytes else fail io.error(patch_path, :missing)
-  var text = script_writer.write(patch_file.decode(original)) + editor.help, draft = Draft.new()
+  var text = script_writer.for_editor(patch_file.decode(original)), draft = Draft.new()
   loop {
     // A refused script is opened again just as it was typed, so that the line's number still holds.
     text = editor.open(text)
@@ -152,10 +152,11 @@ fn refuse_to_overwrite(input: Path?, out: Path) {
 
 fn read_old_file(old_path: Path?) -> List<u8>? { io.read(try old_path) }
 
-// An empty patch gets a comment, since `compile` refuses a blank script.
 fn print_script(shown: Script) {
-  text = script_writer.write(shown.operations)
-  io.with_stdout(add => if text.is_empty() { add("# no operations\n") } else { add(text) })
+  claim if succeeds { io.printed() == script_writer.printed_text(shown.operations) }
+
+  text = script_writer.for_printing(shown.operations)
+  io.with_stdout(add => add(text))
 }
 
 fn outcome(accepted: Script, old_file: List<u8>?) -> Text {

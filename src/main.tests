@@ -230,7 +230,7 @@ test "edit shows the script in the editor, and an unedited one changes nothing" 
   with_tool(() => {
     expect run_command("edit p --old old")
       == CommandResult { stdout: shown, stderr: "handpatch: nothing was changed\n" + checked }
-    expect read_file("seen/1") == shown + editor.help
+    expect read_file("seen/1") == shown + script_writer.help
     expect is_unchanged() and drafts().is_empty()
   })
 }
@@ -293,7 +293,7 @@ test "emptying the script cancels, but one with only comments is an empty patch"
 
     expect is_unchanged()
 
-    write_file("saves/2", editor.help)
+    write_file("saves/2", script_writer.help)
     expect run_command("edit p").exit_code == 0
     expect read_file_bytes("p") == patch_file.encode([])
   })

@@ -1,11 +1,16 @@
 // The rules that tie the writers to the readers. Nothing here runs.
 import codec
-import ./grammar { Meaning, line_meaning, lines_of, meaning_of, meanings, numbered_meanings }
+import ./acceptance { accept }
+import ./grammar {
+  is_blank, Meaning, line_meaning, lines_of, meaning_of, meanings, numbered_meanings,
+}
 import ./patch { Operation }
 import ./patch_file
+import ./script { Script }
 import ./script_reader { entries, read }
 import ./script_writer {
-  gap, line_text, script_text, spaced_hex, statement_text, total_length, write,
+  empty_note, for_editor, for_printing, help, printed_text, gap, line_text, script_text, spaced_hex,
+  statement_text, total_length, write,
 }
 
 part proofs/round_trip
@@ -22,6 +27,28 @@ pub proof fn script_reads_back(operations: List<Operation>) {
     entries(back.operations, back.line_numbers)[i] == (i + 1, meaning_of(operations[i]))
       and back.operations[i] == operations[i]
       and back.line_numbers[i] == i + 1
+  }
+}
+
+// The same goes for the text that the editor opens, with its help, and the text that's printed.
+// Neither is blank, so each is accepted unless one of the patch's own copies reads past the end.
+pub proof fn unedited_script_is_accepted(operations: List<Operation>, old_file: List<u8>?) {
+  require if old_file is some(bytes) {
+    every operation in operations { not patch.reads_past(operation, bytes.size) }
+  }
+
+  claim accept(for_editor(operations), old_file) == Script.of(operations)
+  claim accept(for_printing(operations), old_file) == Script.of(operations)
+
+  spec edited = for_editor(operations)
+  spec printed = for_printing(operations)
+  prove is_notes(help.bytes) and help.bytes[1] == '#'
+  accepted_with_notes(edited, operations, help.bytes, old_file)
+  if operations.is_empty() {
+    prove is_notes(empty_note.bytes) and empty_note.bytes[0] == '#'
+    accepted_with_notes(printed, operations, empty_note.bytes, old_file)
+  } else {
+    accepted_with_notes(printed, operations, [], old_file)
   }
 }
 

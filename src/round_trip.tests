@@ -7,3 +7,10 @@ test "every byte value comes back" {
   operations: List<Operation> = [:insert(List.filled_by(256, byte => u8(byte)))]
   expect read(write(operations)).operations == operations
 }
+
+test "what the editor opens and what's printed are accepted as they are" (
+  operations: List<Operation>,
+) {
+  text = each(for_editor(operations), for_printing(operations))
+  expect accept(text, none).operations == operations
+}

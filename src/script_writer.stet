@@ -7,6 +7,34 @@ part proofs/script_writer
 // Comments line up after this many characters, unless the operation is longer.
 const statement_width = 31
 
+// This goes below the operations, so that their line numbers are the ones that `show` gives.
+pub const help = """
+
+  # copy START LENGTH   copies bytes from the old file. Write 16 or 0x10.
+  # insert 0a ff ...    inserts bytes, given in hex.
+  #
+  # Text after a # is ignored, and the offsets are worked out again when you save.
+  # To cancel, delete everything, including these comments.
+
+  """
+
+// An empty patch gets a comment, since a blank script is refused.
+pub const empty_note = "# no operations\n"
+
+// The script that the user's editor opens.
+pub fn for_editor(operations: [Operation]) -> Text {
+  claim result == script_text(operations) + help.bytes
+
+  write(operations) + help
+}
+
+// The script that goes to standard output.
+pub fn for_printing(operations: [Operation]) -> Text {
+  claim result == printed_text(operations)
+
+  if operations.is_empty() { empty_note } else { write(operations) }
+}
+
 pub fn write(operations: [Operation]) -> Text {
   claim result == script_text(operations)
 
@@ -68,6 +96,10 @@ pub proof fn offsets_are_positions(operations: [Operation], old_file: [u8], i: I
 
 pub spec fn total_length(operations: [Operation]) -> Int {
   operations.sum(operation => operation.length())
+}
+
+pub spec fn printed_text(operations: [Operation]) -> [u8] {
+  if operations.size == 0 { empty_note.bytes } else { script_text(operations) }
 }
 
 pub spec fn script_text(operations: [Operation]) -> [u8] {

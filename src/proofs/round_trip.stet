@@ -97,3 +97,106 @@ proof fn written_lines_are_numbered(operations: [Operation]) {
       == (i + 1, meaning_of(operations[i]))
   }
 }
+
+// Whether each line is empty or starts with a #.
+spec fn is_notes(text: [u8]) -> Bool {
+  every i, c in text {
+    if i == 0 or text[i - 1] == '\n' { c is '#' | '\n' }
+  }
+}
+
+proof fn notes_mean_nothing(notes: [u8]) {
+  require is_notes(notes)
+  claim every line in notes.parts('\n') { line_meaning(line) is :blank }
+  decreases notes.size
+
+  spec end = notes.find_or_end('\n')
+  prove notes[..end].cut('#').0.size == 0
+  if end < notes.size { notes_mean_nothing(notes[end + 1..]) }
+}
+
+proof fn blanks_are_not_numbered(lines: [Meaning], blanks: [Meaning]) {
+  require every line in blanks { line is :blank }
+  claim numbered_meanings(lines + blanks) == numbered_meanings(lines)
+
+  if blanks.size > 0 { blanks_are_not_numbered(lines, blanks[..blanks.size - 1]) }
+}
+
+proof fn comment_is_not_blank(text: [u8]) {
+  require text.has('#')
+  claim not is_blank(text)
+
+  spec at = text.find_or_end('#')
+  if is_utf8(text) {
+    utf8_chars_cut(text, at)
+    prove utf8_chars(text[at..])[0] == '#'
+    prove utf8_chars(text)[utf8_chars(text[..at]).size] == '#'
+  }
+}
+
+proof fn notes_change_nothing(operations: [Operation], notes: [u8]) {
+  require is_notes(notes)
+  claim meanings(script_text(operations) + notes).size >= operations.size
+  claim every i, meaning in meanings(script_text(operations) + notes) {
+    meaning == if i < operations.size { meaning_of(operations[i]) } else { :blank }
+  }
+
+  claim numbered_meanings(meanings(script_text(operations) + notes))
+    == numbered_meanings(meanings(script_text(operations)))
+
+  spec text = script_text(operations) + notes
+  script_writer.lines_then_rest(operations, notes)
+  script_starts_with_letter(operations)
+  notes_mean_nothing(notes)
+  prove lines_of(text) == script_writer.line_texts(operations) + notes.parts('\n')
+  prove every i in 0..operations.size { meanings(text)[i] == meaning_of(operations[i]) } by {
+    line_means_operation(operations[i], total_length(operations[..i]))
+  }
+
+  spec blanks = notes.parts('\n').map(line_meaning)
+  prove meanings(text) == operations.map(meaning_of) + blanks
+  blanks_are_not_numbered(operations.map(meaning_of), blanks)
+  blanks_are_not_numbered(operations.map(meaning_of), [Meaning.blank])
+  script_means_operations(operations)
+}
+
+proof fn accepted_with_notes(
+  text: Text,
+  operations: List<Operation>,
+  notes: [u8],
+  old_file: List<u8>?,
+) {
+  require text.bytes == script_text(operations) + notes, is_notes(notes)
+  require operations.size > 0 or notes.has('#')
+  require if old_file is some(bytes) {
+    every operation in operations { not patch.reads_past(operation, bytes.size) }
+  }
+
+  claim accept(text, old_file) == Script.of(operations)
+
+  prove text.bytes.has('#') by {
+    if operations.size > 0 { script_has_comment(operations) }
+  }
+
+  comment_is_not_blank(text.bytes)
+  notes_change_nothing(operations, notes)
+  prove not meanings(text).has(:invalid)
+  prove grammar.refused_line(text, old_file) is none
+  script_means_operations(operations)
+  written_lines_are_numbered(operations)
+  spec back = read(text)
+  prove back.operations.size == operations.size
+  prove every i in 0..operations.size {
+    entries(back.operations, back.line_numbers)[i] == (i + 1, meaning_of(operations[i]))
+      and back.operations[i] == operations[i]
+      and back.line_numbers[i] == i + 1
+  }
+
+  prove back.operations == operations
+  prove back.line_numbers == Script.of(operations).line_numbers
+}
+
+proof fn script_has_comment(operations: [Operation]) {
+  require operations.size > 0
+  claim script_text(operations).has('#')
+}

@@ -12,7 +12,7 @@ pub proof fn script_has_lines(operations: [Operation]) {
   lines_then_rest(operations, [])
 }
 
-proof fn lines_then_rest(operations: [Operation], rest: [u8]) {
+pub proof fn lines_then_rest(operations: [Operation], rest: [u8]) {
   claim (script_text(operations) + rest).parts('\n') == line_texts(operations) + rest.parts('\n')
 
   if operations.last() is some(last) {
@@ -23,7 +23,7 @@ proof fn lines_then_rest(operations: [Operation], rest: [u8]) {
   }
 }
 
-spec fn line_texts(operations: [Operation]) -> [[u8]] {
+pub spec fn line_texts(operations: [Operation]) -> [[u8]] {
   claim result.size == operations.size
   claim every i in 0..operations.size {
     result[i] == line_text(operations[i], total_length(operations[..i]))
