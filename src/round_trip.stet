@@ -71,11 +71,13 @@ pub proof fn rebuilds_same_file(operations: List<Operation>, old_file: [u8]) {
   script_reads_back(operations)
 }
 
-// Two scripts that differ only in their comments, where the offsets are, read the same.
-pub proof fn comments_are_ignored(first: [u8], second: [u8]) {
+// Two scripts that differ only in their comments, where the offsets are, read the same, and
+// are refused for the same line.
+pub proof fn comments_are_ignored(first: [u8], second: [u8], old_file: List<u8>?) {
   require lines_of(first).size == lines_of(second).size
   require every i, line in lines_of(first) { line.cut('#').0 == lines_of(second)[i].cut('#').0 }
   claim if read(first) returns script { read(second) == script }
+  claim grammar.refused_line(first, old_file) == grammar.refused_line(second, old_file)
 
   // A line's meaning depends only on what comes before its first #.
   prove meanings(first) == meanings(second)

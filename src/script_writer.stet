@@ -94,8 +94,14 @@ pub proof fn offsets_are_positions(operations: [Operation], old_file: [u8], i: I
   }
 }
 
-pub spec fn total_length(operations: [Operation]) -> Int {
-  operations.sum(operation => operation.length())
+pub spec fn total_length(operations: [Operation]) -> Int { operations.sum(length_of) }
+
+// This doesn't call `Operation.length`, so that a slip there can't change the claims too.
+spec fn length_of(operation: Operation) -> Int {
+  match operation {
+    :copy(_, length) => length
+    :insert(bytes) => bytes.size
+  }
 }
 
 pub spec fn printed_text(operations: [Operation]) -> [u8] {
