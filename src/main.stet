@@ -5,6 +5,7 @@ import file_changes
 import io
 import sha256
 import system
+import user
 import ./acceptance { Blank, accept }
 import ./editor { Draft }
 import ./messages { say }
@@ -74,10 +75,59 @@ fn show(patch_path: Path, old_path: Path?) {
 }
 
 fn edit_patch(patch_path: Path, old_path: Path?) {
-  // The patch is only ever replaced by the script that was last accepted.
-  claim before file_changes.Snapshot.replace_if_unchanged(_, _, bytes) {
-    last accept returned accepted and bytes == patch_file.file_bytes(accepted.operations)
+  // The editor is first given this patch's script, and after that only what it saved last.
+  claim before user.any_editor(text, _, _) {
+    if user.any_editor called {
+      last user.any_editor returned :saved(typed) and text == typed
+    } else {
+      last file_changes.snapshot(patch_path) returned snapshot
+        and last patch_file.decode(file) returned operations
+        and snapshot.bytes == some(file)
+        and text.bytes == script_writer.script_text(operations) + script_writer.help.bytes
+    }
   }
+
+  // What's judged is the text that the editor saved, against the file that --old names.
+  claim before accept(text, old_file) {
+    last user.any_editor returned :saved(typed)
+      and text == typed.bytes
+      and is_read_from(old_path, old_file)
+  }
+
+  // The patch is only ever replaced by that text's operations, once it has been accepted, and only
+  // if it's still as it was read.
+  claim before file_changes.Snapshot.replace_if_unchanged(snapshot, path, bytes) {
+    path == patch_path
+      and last file_changes.snapshot(patch_path) returned read_before
+      and snapshot == read_before
+      and last user.any_editor returned :saved(typed)
+      and last accept(text, _) returned accepted
+      and text == typed.bytes
+      and bytes == patch_file.file_bytes(accepted.operations)
+  }
+
+  claim file_changes.snapshot.calls.size <= 1
+  claim after accept returned _ { file_changes.Snapshot.replace_if_unchanged called }
+  claim if succeeds { file_changes.Snapshot.replace_if_unchanged returned _ }
+
+  // A refused or canceled edit doesn't touch the patch.
+  claim if fails editor.NoEdit(_) { file_changes.Snapshot.replace_if_unchanged never called }
+
+  // The script that's printed is that of the patch that was saved.
+  claim before print_script(shown) {
+    last file_changes.Snapshot.replace_if_unchanged(_, _, bytes) returned _
+      and bytes == patch_file.file_bytes(shown.operations)
+  }
+
+  claim if succeeds { print_script.calls.size == 1 and print_script never failed }
+  claim never uses Stdout except [print_script, Draft.keep, user.any_editor]
+  claim never uses files except [
+    files.read,
+    file_changes.Snapshot.replace_if_unchanged,
+    user.any_editor,
+    Draft.keep,
+    Draft.discard,
+  ]
 
   old_file = read_old_file(old_path)
   snapshot = file_changes.snapshot(patch_path)
@@ -151,6 +201,15 @@ fn refuse_to_overwrite(input: Path?, out: Path) {
 }
 
 fn read_old_file(old_path: Path?) -> List<u8>? { io.read(try old_path) }
+
+// Whether `contents` is what a read of that file returned, and is none just when no file is named.
+spec fn is_read_from(path: Path?, contents: List<u8>?) -> Bool {
+  if path is some(named) {
+    any io.read(from, _) returned bytes { from == named and contents == some(bytes) }
+  } else {
+    contents is none
+  }
+}
 
 fn print_script(shown: Script) {
   claim if succeeds { io.printed() == script_writer.printed_text(shown.operations) }
