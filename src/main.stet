@@ -9,6 +9,7 @@ import user
 import ./acceptance { Blank, accept }
 import ./editor { Draft }
 import ./messages { say }
+import ./patch
 import ./patch_file
 import ./script { Refusal, Script }
 import ./script_writer
@@ -69,6 +70,16 @@ fn run(command: Command) {
 
 // The script is printed even if the check fails, so that the line that it names can be looked up.
 fn show(patch_path: Path, old_path: Path?) {
+  claim before print_script(shown) { is_script_of(patch_path, shown) }
+  claim before Script.build(shown, old_file) {
+    is_script_of(patch_path, shown) and is_read_from(old_path, copy old_file)
+  }
+
+  claim if succeeds { print_script.calls.size == 1 and print_script never failed }
+  claim if succeeds and old_path is not none { Script.build returned _ }
+  claim never uses Stdout except [print_script]
+  claim never uses files except [files.read]
+
   shown = Script.of(patch_file.decode(io.read(patch_path)))
   print_script(shown)
   if old_path is some(path) { say(summary(shown.build(io.read(path)))) }
@@ -176,6 +187,45 @@ fn wants_to_edit_again() -> Bool {
 
 // Reads standard input if there's no source.
 fn compile(source: Path?, old_path: Path?, out: Path) {
+  // What's judged is all of the source, against the file that --old names.
+  claim before accept(text, old_file) {
+    io.reader_or_stdin(source) returned _
+      and last io.Reader.read_all returned typed
+      and text == typed
+      and is_read_from(old_path, old_file)
+  }
+
+  claim io.reader_or_stdin.calls.size <= 1
+  claim never uses Stdin except [io.reader_or_stdin, io.Reader.read_all]
+
+  // Only the operations of an accepted script are saved, and never over an input.
+  claim before io.save(path, bytes, is_durable) {
+    path == out
+      and is_durable
+      and last accept returned accepted
+      and bytes == patch_file.file_bytes(accepted.operations)
+      and is_apart(source, out)
+      and is_apart(old_path, out)
+  }
+
+  claim after accept returned _ { io.save called }
+  claim if succeeds { io.save returned _ }
+  claim never uses files except [
+    io.is_same_file,
+    io.read,
+    io.reader_or_stdin,
+    io.Reader.read_all,
+    io.save,
+  ]
+
+  // The script that's printed is that of the patch that was saved.
+  claim before print_script(shown) {
+    last io.save(_, bytes, _) returned _ and bytes == patch_file.file_bytes(shown.operations)
+  }
+
+  claim if succeeds { print_script.calls.size == 1 and print_script never failed }
+  claim never uses Stdout except [print_script]
+
   refuse_to_overwrite(source, out)
   refuse_to_overwrite(old_path, out)
   old_file = read_old_file(old_path)
@@ -187,14 +237,52 @@ fn compile(source: Path?, old_path: Path?, out: Path) {
 }
 
 fn build(patch_path: Path, old_path: Path, out: Path) {
+  // What's saved is what that patch gives for that old file, and it never replaces either of them.
+  claim before save_pieces(path, pieces) {
+    path == out
+      and is_apart(patch_path, out)
+      and is_apart(old_path, out)
+      and last Script.build(shown, old_file) returned _
+      and is_script_of(patch_path, shown)
+      and is_read_from(old_path, copy old_file)
+      and pieces == patch.build(shown.operations, old_file)
+  }
+
+  claim after Script.build returned _ { save_pieces called }
+  claim if succeeds { save_pieces returned _ }
+  claim never uses files except [files.read, save_pieces]
+
   refuse_to_overwrite(patch_path, out)
   refuse_to_overwrite(old_path, out)
   shown = Script.of(patch_file.decode(io.read(patch_path)))
   old_file = io.read(old_path)
   pieces = shown.build(old_file)
-  io.save_or_print(out, add => for piece in pieces { add(piece) })
+  save_pieces(out, pieces)
   say(summary(pieces))
 }
+
+fn save_pieces(out: Path, pieces: [[u8]]) {
+  claim before io.save_or_print(path, _) { path == some(out) }
+  claim before add_pieces(added, _) { added == pieces }
+  claim if succeeds { add_pieces.calls.size == 1 and add_pieces never failed }
+  claim if succeeds { io.save_or_print returned _ }
+  claim never uses files except [io.save_or_print]
+
+  io.save_or_print(out, add => add_pieces(pieces, add))
+}
+
+fn add_pieces(pieces: [[u8]], add: fn([u8]) fails io.Error) {
+  // Each piece is added once, and in order.
+  claim before add_piece(piece, _) { pieces.get(add_piece.calls.size) == some(piece) } except [add]
+  claim if succeeds {
+    add_piece.calls.size == pieces.size and add_piece never failed
+  } except [add]
+
+  for piece in pieces { add_piece(piece, add) }
+}
+
+// A claim can name this function's calls, but not those of `add` itself.
+fn add_piece(piece: [u8], add: fn([u8]) fails io.Error) { add(piece) }
 
 fn refuse_to_overwrite(input: Path?, out: Path) {
   if input is some(path) and io.is_same_file(path, out) { fail OutputIsInput {} }
@@ -209,6 +297,18 @@ spec fn is_read_from(path: Path?, contents: List<u8>?) -> Bool {
   } else {
     contents is none
   }
+}
+
+// Whether the script has the operations that were read from that patch, with operation N on line N.
+spec fn is_script_of(patch_path: Path, shown: Script) -> Bool {
+  (any io.read(from, _) returned file {
+    from == patch_path and file == patch_file.file_bytes(shown.operations)
+  }) and every i, line_number in shown.line_numbers { line_number == i + 1 }
+}
+
+// Whether `out` was found not to be this input, under any name.
+spec fn is_apart(input: Path?, out: Path) -> Bool {
+  if input is some(path) { io.is_same_file(path, out) returned false }
 }
 
 fn print_script(shown: Script) {
