@@ -42,7 +42,18 @@ Build is cli.Cli { old_file as "--old FILE", out as "--out FILE" }
 
 type OutputIsInput {}
 
+// A new command has to say here that it writes files or runs the editor, and needs its own claims.
+claim never uses files except [files.read, edit_patch, compile, build]
+claim never uses programs except [edit_patch]
+
 fn main() -> u8 {
+  claim before run(command) { last cli.read<Command> returned parsed and command == parsed }
+
+  // A command that failed never exits with 0, and every refusal is told with its line's number.
+  claim if run failed _ { result != 0 }
+  claim after accept failed Refusal(refusal) { say(refusal.message()) called }
+  claim after Script.build failed refusal { say(refusal.message()) called }
+
   command = cli.read<Command>("handpatch") catch e { return cli.report(e) }
   run(command) catch e {
     return match e {
@@ -59,6 +70,37 @@ fn main() -> u8 {
 }
 
 fn run(command: Command) {
+  // Each command gets the files that its operand, --old and --out name.
+  claim before show(patch_path, old_path) {
+    command is :show(file, options)
+      and patch_path == file.path()
+      and old_path == options.old_file?.path()
+  }
+
+  claim before edit_patch(patch_path, old_path) {
+    command is :edit(file, options)
+      and patch_path == file.path()
+      and old_path == options.old_file?.path()
+  }
+
+  claim before compile(source, old_path, out) {
+    command is :compile(file, options)
+      and source == file.path()
+      and old_path == options.old_file?.path()
+      and out == options.out.path()
+  }
+
+  claim before build(patch_path, old_path, out) {
+    command is :build(file, options)
+      and patch_path == file.path()
+      and old_path == options.old_file.path()
+      and out == options.out.path()
+  }
+
+  claim if succeeds {
+    show returned _ or edit_patch returned _ or compile returned _ or build returned _
+  }
+
   match command {
     :show(file, options) => show(file.path(), options.old_file?.path())
     :edit(file, options) => edit_patch(file.path(), options.old_file?.path())

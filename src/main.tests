@@ -126,6 +126,24 @@ test "a file that's missing or isn't a patch is reported" with scenarios {
   })
 }
 
+test "a wrong command line exits with 2, and changes nothing" with scenarios {
+  with_tool(() => {
+    wrong = each("", "mend p", "edit", "edit p --out q", "compile -", "build p --out q")
+    refused = run_command(wrong, input: "copy 1 2")
+    expect refused.exit_code == 2 and refused.stdout == ""
+    expect is_unchanged() and read_file("q") is none
+  })
+}
+
+test "an old file that can't be read is never taken for no old file" with scenarios {
+  with_tool(() => {
+    write_file("saves/1", "copy 1 2")
+    expect run_command("{each("edit p", "compile saves/1 --out p")} --old x")
+      == CommandResult { exit_code: 2, stderr: "handpatch: \"x\": no such file or folder\n" }
+    expect is_unchanged() and read_file("seen/1") is none
+  })
+}
+
 test "compile turns an unedited script into the same patch" with scenarios {
   with_tool(() => {
     write_file("script", shown)
