@@ -54,7 +54,9 @@ fn save_in_temp_folder(script: Str) -> Path {
   (name, file) = file_changes.create_temp(folder)
   file.add(script)
   file.sync()
-  "{folder}/{name}"
+  path: Path = "{folder}/{name}"
+  io.sync_parent(path)  // Otherwise a power loss could take the file's name.
+  path
 }
 
 fn draft_notice(draft: Path) -> Text { "your script is kept in {draft}" }

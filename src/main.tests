@@ -390,6 +390,16 @@ test "being killed at the question loses nothing" with scenarios {
   })
 }
 
+test "a script that's said to be kept survives a power loss" with scenarios {
+  with_tool(() => {
+    write_file("saves/1", "paste")
+    editing = start_command("edit p")
+    expect becomes_true(1m, () => editing.stderr().contains("your script is kept in"))
+    main_host().edit_disk(disk => disk.restart(each(0..10)))
+    expect is_unchanged() and drafts().has("paste")
+  })
+}
+
 // The disk may fail under this editor too, and then it exits with 1.
 fn shortening_editor(_program: Str) -> u8 {
   io.save(file_to_edit(), "copy 1 2", durable: false) catch _ { return 1 }
