@@ -18,6 +18,11 @@ pub fn NoEdit.message(self) -> Text {
 
 // Returns the script as the user saved it.
 pub fn open(script: Str) -> Text {
+  // If the editor failed after saving, the failure says where that is.
+  claim every user.any_editor returned answer {
+    if answer is :draft_left(draft, _) { fails NoEdit(reason) and reason == :draft_left(draft) }
+  }
+
   match user.any_editor(script, io.temp_folder(), ".txt") {
     :saved(text) => text
     :no_editor => fail NoEdit.no_editor
@@ -31,8 +36,18 @@ pub type Draft { path: Path? = none }
 
 pub fn Draft.new() -> Draft { Draft {} }
 
-// The earlier draft is only removed once this one is safe.
 pub fn Draft.keep(edit self, script: Str) {
+  // The script is saved and the user is told where, or else it's printed.
+  claim save_in_temp_folder(script) returned _ or Console.print(script) called
+  claim after save_in_temp_folder returned path { say(draft_notice(path)) called }
+
+  // Only the earlier draft is removed, and only once this one is safe.
+  claim before io.remove(path, _) {
+    save_in_temp_folder(script) returned _ and old @path == some(path)
+  }
+
+  claim never uses files except [save_in_temp_folder, io.remove]
+
   path = save_in_temp_folder(script) catch e {
     say("couldn't keep your script ({e}), so it's printed instead")
     Console.print(script)
@@ -45,11 +60,22 @@ pub fn Draft.keep(edit self, script: Str) {
 }
 
 pub fn Draft.discard(edit self) {
+  claim before io.remove(path, _) { old @path == some(path) }
+  claim never uses files except [io.remove]
+
   path = @path.take() else return
   io.remove(path) catch e { say("couldn't remove an earlier draft: {e}") }
 }
 
 fn save_in_temp_folder(script: Str) -> Path {
+  claim if succeeds {
+    io.File.add(_, script) returned _ and io.sync_parent(result) returned _
+  }
+
+  claim if succeeds {
+    after io.File.add returned _ { io.File.sync returned _ }
+  }
+
   folder = io.temp_folder()
   (name, file) = file_changes.create_temp(folder)
   file.add(script)

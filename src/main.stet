@@ -8,6 +8,7 @@ import system
 import user
 import ./acceptance { Blank, accept }
 import ./editor { Draft }
+import ./grammar
 import ./messages { say }
 import ./patch
 import ./patch_file
@@ -166,6 +167,27 @@ fn edit_patch(patch_path: Path, old_path: Path?) {
   // A refused or canceled edit doesn't touch the patch.
   claim if fails editor.NoEdit(_) { file_changes.Snapshot.replace_if_unchanged never called }
 
+  // Whatever the editor saves is kept, unless it's blank or the patch is then saved. It's kept
+  // before the question, where the user may press Ctrl-C, and stays until there's something newer.
+  claim after user.any_editor returned :saved(typed) {
+    grammar.is_blank(typed)
+      or Draft.keep(_, typed) called
+      or file_changes.Snapshot.replace_if_unchanged returned _
+  }
+
+  claim before wants_to_edit_again() {
+    last user.any_editor returned :saved(typed)
+      and last Draft.keep(_, kept) returned _
+      and kept == typed
+  }
+
+  claim before Draft.discard(_) {
+    file_changes.Snapshot.replace_if_unchanged returned _
+      or last user.any_editor returned :saved(typed)
+        and last editor.save_in_temp_folder(kept) returned _
+        and kept == typed
+  }
+
   // The script that's printed is that of the patch that was saved.
   claim before print_script(shown) {
     last file_changes.Snapshot.replace_if_unchanged(_, _, bytes) returned _
@@ -192,7 +214,7 @@ fn edit_patch(patch_path: Path, old_path: Path?) {
     accepted = accept(text, old_file) catch e {
       Refusal(refusal) = e else fail editor.NoEdit.emptied
       say(refusal.message())
-      draft.keep(text)  // This comes before the question, where the user may press Ctrl-C.
+      draft.keep(text)
       if wants_to_edit_again() { continue }
       fail editor.NoEdit.refused
     }
