@@ -228,6 +228,8 @@ test "compile and build match a model" (lines: List<Typed>, typed_offset: Int) w
       expect printed == if comments.is_empty() { [" no operations"] } else { comments }
       expect run_command("build q --old old --out new").exit_code == 0
       expect read_file_bytes("new") == new_file
+      expect compiled.stderr.contains(" has {new_file.size.with_commas()} byte")
+      expect compiled.stderr.ends_with("SHA-256 {codec.hex(sha256.sha256(new_file))}\n")
     }
   })
 }
@@ -376,6 +378,80 @@ test "giving up after two tries keeps just the latest script" with scenarios {
     expect run_command("edit p", input: each("y\nn\n", "y\n")).exit_code == 1
     expect read_file("seen/3") is none
     expect is_unchanged() and drafts() == ["second"]
+  })
+}
+
+// What the user does on one visit to the editor.
+type Visit = saves_good | saves_past_end | saves_mistake | empties
+type Visits = List<Visit> where it.size <= 5
+
+// Each visit's text is different, so that one can't pass for another.
+fn Visit.text(self, number: Int) -> Text {
+  match self {
+    :saves_good => "copy {number} 1 # offset 9\n"
+    :saves_past_end => "\n".repeat(number) + "copy 14 1\n"
+    :saves_mistake => "\n".repeat(number) + "paste\n"
+    :empties => " ".repeat(number)
+  }
+}
+
+test "a session of several tries matches a model" (first: Visit, later: Visits) with scenarios {
+  visits = [first] + later
+  ending = visits.find_where(visit => visit is :saves_good | :empties)
+  refusals = ending else visits.size
+  with_tool(() => {
+    for i, visit in visits { write_file("saves/{i + 1}", visit.text(i)) }
+    edited = run_command("edit p --old short", input: "y\n".repeat(later.size) + "n\n")
+
+    named = edited.stderr.lines()
+      .filter_map(line => "{(try line.strip_prefix("handpatch: line ")).cut(':').0}")
+    expect named == List.filled_by(refusals, i => "{i + 1}")
+    for i in 0..min(refusals, later.size) { expect read_file("seen/{i + 2}") == visits[i].text(i) }
+
+    if ending is some(last) and visits[last] is :saves_good {
+      expect edited.exit_code == 0 and drafts().is_empty()
+      expect edited.stdout == "copy {last} 1                        # offset 0\n"
+      expect read_file_bytes("p") == patch_file.encode([:copy(last, 1)])
+    } else {
+      expect edited.exit_code == 1 and edited.stdout == "" and is_unchanged()
+      expect drafts() == if refusals == 0 { [] } else { [visits[refusals - 1].text(refusals - 1)] }
+    }
+  })
+}
+
+test "an edit that's interrupted in the editor changes nothing" with scenarios {
+  with_tool(() => {
+    write_file("saves/1", "copy 1 2")
+    editing = start_command("edit p")
+    expect becomes_true(1s, () => read_file("seen/1") is not none)
+    editing.signal(each(:term, :hup, :kill))
+    expect editing.wait_for_exit(1m) != 0
+    expect is_unchanged()
+  })
+}
+
+test "whichever sync fails, an edit is saved, kept or printed" with scenarios {
+  with_tool(() => {
+    write_file("saves/1", "copy 1 2")
+    editing = start_command("edit p")
+    expect becomes_true(1s, () => read_file("seen/1") is not none)
+    main_host().edit_disk(disk => disk.syncs_before_failure = each(0..4))
+    if editing.wait_for_exit(1m) == 0 {
+      expect read_file_bytes("p") == patch_file.encode([:copy(1, 2)])
+    } else {
+      expect editing.stdout() == "copy 1 2\n"
+    }
+  })
+}
+
+test "a patch that's removed during an edit stays removed, and the script is kept" with scenarios {
+  with_tool(() => {
+    write_file("saves/1", "copy 1 2")
+    editing = start_command("edit p")
+    expect becomes_true(1s, () => read_file("seen/1") is not none)
+    scenarios.remove_file("p")
+    expect editing.wait_for_exit(1m) == 2
+    expect read_file("p") is none and drafts() == ["copy 1 2"]
   })
 }
 

@@ -30,6 +30,11 @@ test "an unknown tag, a padded number and trailing bytes are refused" {
   expect decode(with_magic([1, 'C', 0, 5, 0])) fails :damaged
 }
 
+test "a start of 2^56 is read, and one that's larger is refused" {
+  expect decode(with_magic(concat([[1, 'C'], [0x80; 8], [1, 0]]))) == [:copy(1 << 56, 0)]
+  expect decode(with_magic(concat([[1, 'C', 0x81], [0x80; 7], [1, 0]]))) fails :damaged
+}
+
 test "a changed byte is refused, or reads as the patch that has that encoding" (
   position: u8,
   byte: u8,
