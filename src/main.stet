@@ -1,4 +1,6 @@
 // The handpatch command: its arguments, files and messages.
+must only panic explicitly
+
 import cli
 import codec
 import file_changes
