@@ -18,6 +18,10 @@ pub fn NoEdit.message(self) -> Text {
 
 // Returns the script as the user saved it.
 pub fn open(script: Str) -> Text {
+  claim if succeeds {
+    last user.any_editor returned :saved(text) and result == text
+  }
+
   // If the editor failed after saving, the failure says where that is.
   claim every user.any_editor returned answer {
     if answer is :draft_left(draft, _) { fails NoEdit(reason) and reason == :draft_left(draft) }

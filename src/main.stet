@@ -51,9 +51,10 @@ claim never uses programs except [edit_patch]
 
 fn main() -> u8 {
   claim before run(command) { last cli.read<Command> returned parsed and command == parsed }
+  claim run called or cli.read<Command> failed _
 
-  // A command that failed never exits with 0, and every refusal is told with its line's number.
-  claim if run failed _ { result != 0 }
+  // A command exits with 0 just when it worked, and every refusal is told with its line's number.
+  claim if run called { (result == 0) == (run returned _) }
   claim after accept failed Refusal(refusal) { say(refusal.message()) called }
   claim after Script.build failed refusal { say(refusal.message()) called }
 
