@@ -42,10 +42,11 @@ pub proof fn unedited_script_is_accepted(operations: List<Operation>, old_file: 
 
   spec edited = for_editor(operations)
   spec printed = for_printing(operations)
-  prove is_notes(help.bytes) and help.bytes[1] == '#'
+
+  // This is the step that fails if a line of the help stops being a comment.
+  prove is_notes(help.bytes)
   accepted_with_notes(edited, operations, help.bytes, old_file)
   if operations.is_empty() {
-    prove is_notes(empty_note.bytes) and empty_note.bytes[0] == '#'
     accepted_with_notes(printed, operations, empty_note.bytes, old_file)
   } else {
     accepted_with_notes(printed, operations, [], old_file)

@@ -41,18 +41,12 @@ proof fn no_words_is_blank(text: [u8]) {
   spec mark: [u8] = [0xef, 0xbb, 0xbf]
   spec body = if text.starts_with(mark) { text[3..] } else { text }
   no_entries_means_blank_lines(meanings(text))
-  prove every i, line in body.parts('\n') {
-    meanings(text)[i] is :blank and grammar.line_meaning(line) is :blank
-  }
 
   blank_lines_are_space(body)
   space_is_blank(body)
-  if text.starts_with(mark) {
-    prove text == mark + body
-    prove is_utf8(mark) and utf8_chars(mark) == [0xfeff]
-    utf8_join(mark, body)
-    utf8_chars_join(mark, body)
-  }
+
+  // The byte-order mark that the reader skips is a blank character too.
+  prove utf8_chars(mark) == [0xfeff]
 }
 
 proof fn no_entries_means_blank_lines(lines: [Meaning]) {
@@ -68,10 +62,6 @@ proof fn blank_lines_are_space(text: [u8]) {
   decreases text.size
 
   spec end = text.find_or_end('\n')
-  prove text.parts('\n')[0] == text[..end]
-  prove text[..end].cut('#').0 == text[..end]
-  prove text[..end].word_list().size == 0
-  prove is_all_space(text[..end])
   if end < text.size { blank_lines_are_space(text[end + 1..]) }
 }
 

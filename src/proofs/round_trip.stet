@@ -67,8 +67,6 @@ proof fn line_means_operation(operation: Operation, offset: Int) {
     :insert(bytes) => {
       hex_splits(bytes, end)
       hex_reads_back(bytes)
-      prove (statement_text(operation) + end).word_list() == ["insert".bytes] + bytes.map(hex_word)
-      prove (statement_text(operation) + end).word_list()[1..] == bytes.map(hex_word)
     }
   }
 }
@@ -111,7 +109,6 @@ proof fn notes_mean_nothing(notes: [u8]) {
   decreases notes.size
 
   spec end = notes.find_or_end('\n')
-  prove notes[..end].cut('#').0.size == 0
   if end < notes.size { notes_mean_nothing(notes[end + 1..]) }
 }
 
@@ -125,13 +122,6 @@ proof fn blanks_are_not_numbered(lines: [Meaning], blanks: [Meaning]) {
 proof fn comment_is_not_blank(text: [u8]) {
   require text.has('#')
   claim not is_blank(text)
-
-  spec at = text.find_or_end('#')
-  if is_utf8(text) {
-    utf8_chars_cut(text, at)
-    prove utf8_chars(text[at..])[0] == '#'
-    prove utf8_chars(text)[utf8_chars(text[..at]).size] == '#'
-  }
 }
 
 proof fn notes_change_nothing(operations: [Operation], notes: [u8]) {
@@ -156,7 +146,6 @@ proof fn notes_change_nothing(operations: [Operation], notes: [u8]) {
   spec blanks = notes.parts('\n').map(line_meaning)
   prove meanings(text) == operations.map(meaning_of) + blanks
   blanks_are_not_numbered(operations.map(meaning_of), blanks)
-  blanks_are_not_numbered(operations.map(meaning_of), [Meaning.blank])
   script_means_operations(operations)
 }
 
@@ -180,8 +169,6 @@ proof fn accepted_with_notes(
 
   comment_is_not_blank(text.bytes)
   notes_change_nothing(operations, notes)
-  prove not meanings(text).has(:invalid)
-  prove grammar.refused_line(text, old_file) is none
   script_means_operations(operations)
   written_lines_are_numbered(operations)
   spec back = read(text)
@@ -191,9 +178,6 @@ proof fn accepted_with_notes(
       and back.operations[i] == operations[i]
       and back.line_numbers[i] == i + 1
   }
-
-  prove back.operations == operations
-  prove back.line_numbers == Script.of(operations).line_numbers
 }
 
 proof fn script_has_comment(operations: [Operation]) {
