@@ -5,6 +5,9 @@
   way to compare two files. So a first patch is written as a script, or by another tool.
 - **Should a patch name the old file that it's for?** SPEC.md says that a patch is a list of
   operations, so it holds no checksum. A wrong old file is noticed only if it's too short.
+- **Should a lone carriage return end a line?** Only a line feed does, with or without a CR before it.
+  So if an editor saves with bare CRs, all that follows the first `#` is one comment, and the
+  operations there are dropped. Refusing that would let a comment's contents matter, against rule 4.
 
 ## Rules that must always hold
 1. If I turn a patch into a script and back, I get the same patch, byte for byte.
@@ -15,11 +18,13 @@
 5. A copy that reads past the end of the old file is refused, and I'm told its line's number.
 6. A refused, canceled or interrupted edit leaves my patch as it was.
 7. If the script that I saved can't be used, I don't lose what I typed.
+8. A blank script never replaces my patch.
 
 ## Other rules
 - Without `--old`, copies can't be checked. The patch is saved, with a message that says so.
 - A line's number counts blank lines and comments. For a patch file, it's the line that `show` prints.
-- A mistake in a script's syntax is reported before any copy that reads past the end.
+- A mistake in a script's syntax is reported before any copy that reads past the end. Of several
+  mistakes, or several such copies, the first is named.
 - A start or a length can be up to 2^56. Empty copies and inserts are allowed and kept, but an empty
   copy that starts beyond the end of the old file is refused.
 - Neighboring operations are never merged, and a long insert is never split over lines.
@@ -31,6 +36,7 @@
   that question, and the end of the input means no.
 - Only the latest refused script of an edit is kept, and it's removed once a later try is saved. If it
   can't be kept, it's printed. To carry on from it later, use `compile`.
+- Bytes that the editor saves and that aren't UTF-8 become U+FFFD in a script that's kept or reopened.
 - If the editor exits with an error, as with vim's `:cq`, the edit is canceled. Anything that it saved
   is kept in a temporary file.
 - If someone else changes the patch while it's in the editor, their version stays, and yours is kept

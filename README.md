@@ -38,17 +38,41 @@ LEB128, in as few bytes as they take. Nothing may follow the last operation.
 
 **Proved,** for every patch and script:
 - A patch that's written as a script and read back is the same file, byte for byte, and builds the
-  same new file. This rests on one check at run time: each patch that's read is encoded again, and
-  refused if that differs. It's proved that no patch that the tool writes is refused.
+  same new file. That includes the text that the editor opens and the text that's printed. This rests
+  on one check at run time: each patch that's read is encoded again, and refused if that differs. It's
+  proved that no patch that the tool writes is refused.
 - Each offset comment that's written is the sum of the lengths before it, and is where that
   operation's bytes land in the new file.
-- Comments, including the offsets that you type, make no difference to how a script is read.
-- A script is read as exactly the operations on its lines, or is refused at its first invalid line.
-- Building fails just when a copy reads past the end of the old file, and names such a copy's line.
-  Otherwise each operation gives exactly its bytes.
-- `edit` replaces the patch only with the operations of a script that was accepted.
+- What a comment says, including an offset that you type, makes no difference to a script's
+  operations, or to the line that it's refused for.
+- A script is accepted, as exactly the operations on its lines, unless it's blank, has an invalid
+  line, or has a copy that reads past the end of the `--old` file. A refusal names the first invalid
+  line, or if there's none, the first such copy's line.
+- A blank script never replaces a patch. Only a script with a comment in it can give an empty patch.
+- Building fails just when a copy reads past the end of the old file, and names the first such copy's
+  line. Otherwise each operation gives exactly its bytes.
 
-**Only tested:** the commands around those functions, including that they pass on the right files and
-print the right script; the comments that are added for the editor and for an empty patch; keeping a
-refused script; two edits at once; the reported size and SHA-256; and that a crash or a failing disk
-leaves the earlier file or the whole new one.
+**Proved,** of the commands:
+- Each gets the files that the command line names, exits with 0 just when it worked, and reports each
+  refused line by its number.
+- `edit` opens the patch's script, and judges the text that the editor saved against the `--old` file.
+  `compile` does the same with its source. Each tries to save a script just when it's accepted, saves
+  exactly its operations, and then prints the script of the patch that it saved.
+- A refused or canceled `edit` doesn't write to the patch. Unless the patch is then saved, each script
+  that the editor hands back, if it isn't blank, is kept in a synced file whose name you're told, or
+  else is printed.
+- `build` saves the bytes that the patch gives for the `--old` file, all of them and in order. `show`
+  prints the patch's script, and writes no file.
+- `compile` and `build` save only after finding that `--out` isn't a file that's named as an input.
+- No index, sum or conversion in the tool's own code can go out of range.
+
+**Where the proofs stop.** They end at the calls to Stet's library, and trust it to parse the command
+line, run the editor, read and replace files, and notice that a patch has changed. They don't cover
+running out of memory, or another program swapping `--out` for an input after it was checked. If the
+tool is killed after the editor closes, but before the script is saved or kept, that edit is lost.
+
+**Only tested:** that a command doesn't give up for no reason, other than over the script; which of 1
+and 2 it exits with; the reason that's given for an invalid line, and the wording of other messages;
+the answers to "edit it again?"; that you're told where a failed editor left its file; removing an
+earlier kept script; two edits at once; the reported size and SHA-256; that a kept script survives a
+power loss; and that a signal, a crash or a failing disk leaves the earlier file or the whole new one.
