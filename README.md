@@ -67,9 +67,10 @@ LEB128, in as few bytes as they take. Nothing may follow the last operation.
 - No index, sum or conversion in the tool's own code can go out of range.
 
 **Where the proofs stop.** They end at the calls to Stet's library, and trust it to parse the command
-line, run the editor, read and replace files, and notice that a patch has changed. They don't cover
-running out of memory, or another program swapping `--out` for an input after it was checked. If the
-tool is killed after the editor closes, but before the script is saved or kept, that edit is lost.
+line, run the editor, read and replace files, and notice that a patch has changed. The one line that
+hands each piece of a new file to the library is only tested. The proofs don't cover running out of
+memory, or another program swapping `--out` for an input after it was checked. If the tool is killed
+after the editor closes, but before the script is saved or kept, that edit is lost.
 
 **Only tested:** that a command doesn't give up for no reason, other than over the script; which of 1
 and 2 it exits with; the reason that's given for an invalid line, and the wording of other messages;

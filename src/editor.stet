@@ -89,4 +89,8 @@ fn save_in_temp_folder(script: Str) -> Path {
   path
 }
 
-fn draft_notice(draft: Path) -> Text { "your script is kept in {draft}" }
+fn draft_notice(draft: Path) -> Text {
+  claim result.bytes.ends_with("{draft}".bytes)
+
+  "your script is kept in {draft}"
+}
