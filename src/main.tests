@@ -255,6 +255,15 @@ test "edit shows the script in the editor, and an unedited one changes nothing" 
   })
 }
 
+test "an editor that ends lines with a bare CR changes nothing" with scenarios {
+  with_tool(() => {
+    write_file("saves/1", (shown + script_writer.help).replace("\n", "\r"))
+    expect run_command("edit p --old old")
+      == CommandResult { stdout: shown, stderr: "handpatch: nothing was changed\n" + checked }
+    expect is_unchanged()
+  })
+}
+
 test "an edit is saved, and its offsets are worked out again" with scenarios {
   with_tool(() => {
     write_file("saves/1", shown.replace("copy 0 6", "copy 0 10").replace("6e 65 77", "21"))
