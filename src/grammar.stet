@@ -13,7 +13,16 @@ pub spec fn is_blank(text: [u8]) -> Bool {
 pub spec fn meanings(text: [u8]) -> [Meaning] { lines_of(text).map(line_meaning) }
 
 pub spec fn lines_of(text: [u8]) -> [[u8]] {
-  (if text.starts_with([0xef, 0xbb, 0xbf]) { text[3..] } else { text }).parts('\n')
+  split_lines(if text.starts_with([0xef, 0xbb, 0xbf]) { text[3..] } else { text })
+}
+
+// A line ends with LF, CR LF or CR.
+pub spec fn split_lines(text: [u8]) -> [[u8]] {
+  decreases text.size
+
+  end = min(text.find_or_end('\n'), text.find_or_end('\r'))
+  if end == text.size { return [text] }
+  [text[..end]] + split_lines(text[end + (if text[end..].starts_with("\r\n") { 2 } else { 1 })..])
 }
 
 // The meanings that aren't blank, each with its line's number.

@@ -83,3 +83,15 @@ pub proof fn comments_are_ignored(first: [u8], second: [u8], old_file: List<u8>?
   // A line's meaning depends only on what comes before its first #.
   prove meanings(first) == meanings(second)
 }
+
+// An editor may save a script with any of the three line endings. It reads the same, and is
+// refused for the same line.
+pub proof fn line_endings_are_ignored(text: [u8], ending: [u8], saved: [u8], old_file: List<u8>?) {
+  require not text.has('\r'), saved == text.replace(['\n'], ending)
+  require ending == ['\n'] or ending == ['\r', '\n'] or ending == ['\r']
+  claim if read(text) returns script { read(saved) == script }
+  claim grammar.refused_line(saved, old_file) == grammar.refused_line(text, old_file)
+
+  same_lines(text, ending)
+  prove meanings(saved) == meanings(text)
+}

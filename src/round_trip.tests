@@ -14,3 +14,18 @@ test "what the editor opens and what's printed are accepted as they are" (
   text = each(for_editor(operations), for_printing(operations))
   expect accept(text, none).operations == operations
 }
+
+table Ending | text: Str {
+  lf         | "\n"
+  cr_lf      | "\r\n"
+  cr         | "\r"
+}
+
+test "however each line is ended, no operation is lost or renumbered" (
+  lines: List<(Operation, Ending)>,
+) {
+  operations = lines.map(line => line.0)
+  var text = ""
+  for i, line in write(operations).lines() { text.add("{line}{lines[i].1.text}") }
+  expect read(text) == Script.of(operations)
+}

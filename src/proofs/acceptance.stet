@@ -57,12 +57,15 @@ proof fn no_entries_means_blank_lines(lines: [Meaning]) {
 }
 
 proof fn blank_lines_are_space(text: [u8]) {
-  require not text.has('#'), every line in text.parts('\n') { grammar.line_meaning(line) is :blank }
+  require not text.has('#')
+  require every line in grammar.split_lines(text) { grammar.line_meaning(line) is :blank }
   claim is_all_space(text)
   decreases text.size
 
-  spec end = text.find_or_end('\n')
-  if end < text.size { blank_lines_are_space(text[end + 1..]) }
+  spec end = min(text.find_or_end('\n'), text.find_or_end('\r'))
+  if end < text.size {
+    blank_lines_are_space(text[end + (if text[end..].starts_with("\r\n") { 2 } else { 1 })..])
+  }
 }
 
 proof fn space_is_blank(text: [u8]) {

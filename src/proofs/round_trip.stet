@@ -71,10 +71,21 @@ proof fn line_means_operation(operation: Operation, offset: Int) {
   }
 }
 
+proof fn splits_at_line_feeds(text: [u8]) {
+  require not text.has('\r')
+  claim grammar.split_lines(text) == text.parts('\n')
+  decreases text.size
+
+  spec end = text.find_or_end('\n')
+  if end < text.size { splits_at_line_feeds(text[end + 1..]) }
+}
+
 proof fn script_means_operations(operations: [Operation]) {
   claim meanings(script_text(operations)) == operations.map(meaning_of) + [Meaning.blank]
 
   script_writer.script_has_lines(operations)
+  script_writer.script_has_no_cr(operations)
+  splits_at_line_feeds(script_text(operations))
   script_starts_with_letter(operations)
   prove every i in 0..operations.size {
     meanings(script_text(operations))[i] == meaning_of(operations[i])
@@ -96,9 +107,9 @@ proof fn written_lines_are_numbered(operations: [Operation]) {
   }
 }
 
-// Whether each line is empty or starts with a #.
+// Whether the lines end with LF, and each is empty or starts with a #.
 spec fn is_notes(text: [u8]) -> Bool {
-  every i, c in text {
+  not text.has('\r') and every i, c in text {
     if i == 0 or text[i - 1] == '\n' { c is '#' | '\n' }
   }
 }
@@ -137,6 +148,8 @@ proof fn notes_change_nothing(operations: [Operation], notes: [u8]) {
   spec text = script_text(operations) + notes
   script_writer.lines_then_rest(operations, notes)
   script_starts_with_letter(operations)
+  script_writer.script_has_no_cr(operations)
+  splits_at_line_feeds(text)
   notes_mean_nothing(notes)
   prove lines_of(text) == script_writer.line_texts(operations) + notes.parts('\n')
   prove every i in 0..operations.size { meanings(text)[i] == meaning_of(operations[i]) } by {
@@ -183,4 +196,44 @@ proof fn accepted_with_notes(
 proof fn script_has_comment(operations: [Operation]) {
   require operations.size > 0
   claim script_text(operations).has('#')
+}
+
+proof fn same_lines(text: [u8], ending: [u8]) {
+  require not text.has('\r'), ending == ['\n'] or ending == ['\r', '\n'] or ending == ['\r']
+  claim lines_of(text.replace(['\n'], ending)) == lines_of(text)
+
+  splits_the_same(text, ending)
+  if text.starts_with([0xef, 0xbb, 0xbf]) { splits_the_same(text[3..], ending) }
+}
+
+proof fn splits_the_same(text: [u8], ending: [u8]) {
+  require not text.has('\r'), ending == ['\n'] or ending == ['\r', '\n'] or ending == ['\r']
+  claim grammar.split_lines(text.replace(['\n'], ending)) == grammar.split_lines(text)
+  decreases text.size
+
+  spec end = text.find_or_end('\n')
+  if end < text.size {
+    spec rest = text[end + 1..].replace(['\n'], ending)
+    replaces_first_line_feed(text, ending, end)
+    prove ending != ['\r'] or not rest.starts_with("\n")
+    line_then_rest(text[..end], ending, rest)
+    splits_the_same(text[end + 1..], ending)
+  }
+}
+
+proof fn replaces_first_line_feed(text: [u8], ending: [u8], end: Int) {
+  require end == text.find_or_end('\n'), end < text.size
+  claim text.replace(['\n'], ending)
+    == text[..end] + ending + text[end + 1..].replace(['\n'], ending)
+
+  prove text[end..].starts_with(['\n'])
+  prove text.find_bytes(['\n']) == some(end)
+}
+
+proof fn line_then_rest(line: [u8], ending: [u8], rest: [u8]) {
+  require not line.has('\r'), not line.has('\n')
+  require ending == ['\n']
+    or ending == ['\r', '\n']
+    or ending == ['\r'] and not rest.starts_with("\n")
+  claim grammar.split_lines(line + ending + rest) == [line] + grammar.split_lines(rest)
 }

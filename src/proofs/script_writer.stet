@@ -43,5 +43,14 @@ pub proof fn line_has_comment(operation: Operation, offset: Int) {
 }
 
 proof fn statement_is_plain(operation: Operation) {
-  claim every c in statement_text(operation) { c != '#' and c != '\n' }
+  claim every c in statement_text(operation) { c is not '#' | '\n' | '\r' }
+}
+
+pub proof fn script_has_no_cr(operations: [Operation]) {
+  claim not script_text(operations).has('\r')
+
+  if operations.last() is some(last) {
+    statement_is_plain(last)
+    script_has_no_cr(operations[..operations.size - 1])
+  }
 }
