@@ -5,9 +5,6 @@
   way to compare two files. So a first patch is written as a script, or by another tool.
 - **Should a patch name the old file that it's for?** SPEC.md says that a patch is a list of
   operations, so it holds no checksum. A wrong old file is noticed only if it's too short.
-- **Should a lone carriage return end a line?** Only a line feed does, with or without a CR before it.
-  So if an editor saves with bare CRs, all that follows the first `#` is one comment, and the
-  operations there are dropped. Refusing that would let a comment's contents matter, against rule 4.
 
 ## Rules that must always hold
 1. If I turn a patch into a script and back, I get the same patch, byte for byte.

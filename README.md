@@ -26,7 +26,7 @@ command line, no editor, or a file that can't be read or written.
 
 `copy START LENGTH` copies from the old file, and takes numbers such as `16` or `0x10`. `insert` takes
 two hex digits for each byte, and spaces between bytes are optional. Blank lines, and all that
-follows a `#`, are ignored.
+follows a `#` on its line, are ignored. A line ends with LF, CR LF or CR.
 
 ## Patch files
 
@@ -45,6 +45,7 @@ LEB128, in as few bytes as they take. Nothing may follow the last operation.
   operation's bytes land in the new file.
 - What a comment says, including an offset that you type, makes no difference to a script's
   operations, or to the line that it's refused for.
+- A script with LF endings reads the same if an editor changes them all to CR LF, or to CR.
 - A script is accepted, as exactly the operations on its lines, unless it's blank, has an invalid
   line, or has a copy that reads past the end of the `--old` file. A refusal names the first invalid
   line, or if there's none, the first such copy's line.

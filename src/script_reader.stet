@@ -4,6 +4,8 @@ import ./grammar { meaning_of, meanings, numbered_meanings }
 import ./patch { Operation }
 import ./script { Problem, Refusal, Script }
 
+const line_breaks = ascii_set("\r\n")
+
 pub fn read(text: [u8]) -> Script {
   // The script has what each line means, in order and with that line's number, and nothing else.
   claim if succeeds {
@@ -18,8 +20,8 @@ pub fn read(text: [u8]) -> Script {
 
   var operations = List<Operation>(), line_numbers = List<Int>()
 
-  // Some editors add a byte-order mark. The CR of a CR LF is dropped later, as white space.
-  lines = (text.strip_prefix("\u{feff}") else text).split('\n').list()
+  // Some editors add a byte-order mark.
+  lines = split_lines(text.strip_prefix("\u{feff}") else text)
   for index, line in lines {
     invariant line_numbers.size == operations.size
     invariant entries(operations, line_numbers) == numbered_meanings(meanings(text)[..index])
@@ -33,6 +35,22 @@ pub fn read(text: [u8]) -> Script {
   }
 
   Script { operations, line_numbers }
+}
+
+// The library's `lines` doesn't end a line at a bare CR, so a comment would swallow what follows.
+fn split_lines(text: [u8]) -> List<[u8]> {
+  claim result == grammar.split_lines(text)
+
+  var lines = List<[u8]>(), rest = text
+  while rest.find_in(line_breaks) is some(end) {
+    invariant lines + grammar.split_lines(rest) == grammar.split_lines(text)
+
+    lines.push(rest[..end])
+    rest = rest[end..].strip_prefix("\r\n") else rest[end + 1..]
+  }
+
+  lines.push(rest)
+  lines
 }
 
 // Returns none if the line is blank or has only a comment.
