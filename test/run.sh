@@ -45,3 +45,10 @@ expect_exit 0 env EDITOR='sed -i.bak /^insert/d' "$PROGRAM" edit --old old patch
 expect_text out 'copy 9 6                        # offset 6'
 expect_exit 0 "$PROGRAM" build patch --old old --out new
 printf 'hello  world' | cmp - new
+
+# A script that's redirected to standard input is an input too.
+printf 'copy 0 6  # a note that only this file has\n' | tee script > typed
+expect_exit 2 "$PROGRAM" compile - --out script < script
+expect_text err 'would overwrite an input'
+cmp script typed
+expect_exit 0 "$PROGRAM" compile - --out patch < script
