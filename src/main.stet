@@ -271,7 +271,7 @@ fn compile(source: Path?, old_path: Path?, out: Path) {
       and is_durable
       and last accept returned accepted
       and bytes == patch_file.file_bytes(accepted.operations)
-      and is_apart(source, out)
+      and is_apart(source else stdin_path(), out)
       and is_apart(old_path, out)
   }
 
@@ -354,6 +354,9 @@ fn add_piece(piece: [u8], add: fn([u8]) fails io.Error) { add(piece) }
 fn refuse_to_overwrite(input: Path?, out: Path) {
   if input is some(path) and io.is_same_file(path, out) { fail OutputIsInput {} }
 }
+
+// This leads to the file that standard input is redirected from, if there is one.
+fn stdin_path() -> Path { "/dev/stdin" }
 
 fn read_old_file(old_path: Path?) -> List<u8>? { io.read(try old_path) }
 
