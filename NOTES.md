@@ -38,5 +38,5 @@
   is kept in a temporary file.
 - If someone else changes the patch while it's in the editor, their version stays, and yours is kept
   in a temporary file.
-- `--out` replaces an existing file, but never one that the command line names as an input.
+- `--out` replaces an existing file, but never an input, even a script that's redirected by `<`.
 - Scripts go to standard output, and messages to standard error.

@@ -64,7 +64,8 @@ LEB128, in as few bytes as they take. Nothing may follow the last operation.
   else is printed.
 - `build` saves the bytes that the patch gives for the `--old` file, all of them and in order. `show`
   prints the patch's script, and writes no file.
-- `compile` and `build` save only after finding that `--out` isn't a file that's named as an input.
+- `compile` and `build` save only after finding that `--out` isn't a file that they read, which
+  for `compile -` is /dev/stdin.
 - No index, sum or conversion in the tool's own code can go out of range.
 
 **Where the proofs stop.** They end at the calls to Stet's library, and trust it to parse the command

@@ -293,7 +293,7 @@ fn compile(source: Path?, old_path: Path?, out: Path) {
   claim if succeeds { print_script.calls.size == 1 and print_script never failed }
   claim never uses Stdout except [print_script]
 
-  refuse_to_overwrite(source, out)
+  refuse_to_overwrite(source else stdin_path(), out)
   refuse_to_overwrite(old_path, out)
   old_file = read_old_file(old_path)
   text = io.reader_or_stdin(source).read_all()
