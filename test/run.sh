@@ -52,3 +52,8 @@ expect_exit 2 "$PROGRAM" compile - --out script < script
 expect_text err 'would overwrite an input'
 cmp script typed
 expect_exit 0 "$PROGRAM" compile - --out patch < script
+
+# A patch that goes to standard output has nothing after it, in a file or in a pipe.
+expect_exit 0 "$PROGRAM" compile script --out /dev/stdout
+cmp out patch
+"$PROGRAM" compile script --old old --out /dev/fd/1 | cmp - patch
