@@ -290,7 +290,13 @@ fn compile(source: Path?, old_path: Path?, out: Path) {
     last io.save(_, bytes, _) returned _ and bytes == patch_file.file_bytes(shown.operations)
   }
 
-  claim if succeeds { print_script.calls.size == 1 and print_script never failed }
+  // It's printed just when that can't add it to the patch.
+  claim before print_script(_) { is_apart(stdout_path(), out) }
+  claim if succeeds {
+    (print_script.calls.size == 1 and print_script never failed)
+      or io.is_same_file(stdout_path(), out) returned true
+  }
+
   claim never uses Stdout except [print_script]
 
   refuse_to_overwrite(source else stdin_path(), out)
@@ -355,8 +361,9 @@ fn refuse_to_overwrite(input: Path?, out: Path) {
   if input is some(path) and io.is_same_file(path, out) { fail OutputIsInput {} }
 }
 
-// This leads to the file that standard input is redirected from, if there is one.
+// These lead to the files that the standard streams are redirected from and to.
 fn stdin_path() -> Path { "/dev/stdin" }
+fn stdout_path() -> Path { "/dev/stdout" }
 
 fn read_old_file(old_path: Path?) -> List<u8>? { io.read(try old_path) }
 
