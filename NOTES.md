@@ -39,4 +39,5 @@
 - If someone else changes the patch while it's in the editor, their version stays, and yours is kept
   in a temporary file.
 - `--out` replaces an existing file, but never an input, even a script that's redirected by `<`.
-- Scripts go to standard output, and messages to standard error.
+- Scripts go to standard output, and messages to standard error. But `compile` prints no script if
+  its `--out` is standard output, which then has only the patch.

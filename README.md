@@ -58,7 +58,8 @@ LEB128, in as few bytes as they take. Nothing may follow the last operation.
   refused line by its number.
 - `edit` opens the patch's script, and judges the text that the editor saved against the `--old` file.
   `compile` does the same with its source. Each tries to save a script just when it's accepted, saves
-  exactly its operations, and then prints the script of the patch that it saved.
+  exactly its operations, and then prints the script of the patch that it saved. `compile` leaves
+  that out just when it finds that `--out` is /dev/stdout, under any name.
 - A refused or canceled `edit` doesn't write to the patch. Unless the patch is then saved, each script
   that the editor hands back, if it isn't blank, is kept in a synced file whose name you're told, or
   else is printed.

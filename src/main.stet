@@ -301,11 +301,12 @@ fn compile(source: Path?, old_path: Path?, out: Path) {
 
   refuse_to_overwrite(source else stdin_path(), out)
   refuse_to_overwrite(old_path, out)
+  is_out_stdout = io.is_same_file(stdout_path(), out)
   old_file = read_old_file(old_path)
   text = io.reader_or_stdin(source).read_all()
   accepted = accept(text, old_file)
   io.save(out, patch_file.encode(accepted.operations))
-  print_script(accepted)
+  if not is_out_stdout { print_script(accepted) }
   say(outcome(accepted, old_file))
 }
 
