@@ -57,3 +57,8 @@ expect_exit 0 "$PROGRAM" compile - --out patch < script
 expect_exit 0 "$PROGRAM" compile script --out /dev/stdout
 cmp out patch
 "$PROGRAM" compile script --old old --out /dev/fd/1 | cmp - patch
+
+# If the patch has changed, the user is told so, even though its script can't be printed.
+cp original patch
+expect_exit 2 env EDITOR='sed -i.bak /^insert/d' sh -c '"$PROGRAM" edit patch >&-'
+expect_text err 'the patch is saved'
