@@ -191,6 +191,12 @@ fn edit_patch(patch_path: Path, old_path: Path?) {
         and kept == typed
   }
 
+  // A change to the patch is always reported. That comes before the script is printed and the new
+  // file is summed up, since a closed pipe or Ctrl-C may end the tool there.
+  claim has_reported_any_change()
+  claim before print_script(_) { has_reported_any_change() }
+  claim before outcome(_, _) { has_reported_any_change() }
+
   // The script that's printed is that of the patch that was saved.
   claim before print_script(shown) {
     last file_changes.Snapshot.replace_if_unchanged(_, _, bytes) returned _
@@ -382,6 +388,12 @@ spec fn is_script_of(patch_path: Path, shown: Script) -> Bool {
   (any io.read(from, _) returned file {
     from == patch_path and file == patch_file.file_bytes(shown.operations)
   }) and every i, line_number in shown.line_numbers { line_number == i + 1 }
+}
+
+spec fn has_reported_any_change() -> Bool {
+  after file_changes.Snapshot.replace_if_unchanged(snapshot, _, bytes) returned _ {
+    snapshot.bytes == some(bytes) or say("the patch is saved") called
+  }
 }
 
 // Whether `out` was found not to be this input, under any name.
