@@ -13,7 +13,7 @@
    bytes land in the new file.
 4. Whatever I type as an offset makes no difference.
 5. A copy that reads past the end of the old file is refused, and I'm told its line's number.
-6. A refused, canceled or interrupted edit leaves my patch as it was.
+6. A refused or canceled edit leaves my patch as it was. So does one that's interrupted before the save.
 7. If the script that I saved can't be used, I don't lose what I typed.
 8. A blank script never replaces my patch.
 

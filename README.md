@@ -16,7 +16,8 @@ SHA-256. `edit` and `compile` print the script with its new offsets. If an edit 
 stays as it was, your script is kept in a temporary file, and you can edit it again.
 
 The exit code is 1 if a script or a patch is refused or an edit is canceled. It's 2 for a wrong
-command line, no editor, or a file that can't be read or written.
+command line, no editor, or a file that can't be read or written. `edit` and `compile` save the patch
+before they print its script, so it stays saved if only the printing fails.
 
 ## Scripts
 
@@ -60,6 +61,7 @@ LEB128, in as few bytes as they take. Nothing may follow the last operation.
   `compile` does the same with its source. Each tries to save a script just when it's accepted, saves
   exactly its operations, and then prints the script of the patch that it saved. `compile` leaves
   that out just when it finds that `--out` is /dev/stdout, under any name.
+- If `edit` changes the patch, it says so, and does that before it prints the script.
 - A refused or canceled `edit` doesn't write to the patch. Unless the patch is then saved, each script
   that the editor hands back, if it isn't blank, is kept in a synced file whose name you're told, or
   else is printed.

@@ -237,9 +237,9 @@ fn edit_patch(patch_path: Path, old_path: Path?) {
       fail e
     }
 
+    say(if edited == original { "nothing was changed" } else { "the patch is saved" })
     draft.discard()
     print_script(accepted)
-    say(if edited == original { "nothing was changed" } else { "the patch is saved" })
     say(outcome(accepted, old_file))
     return
   }
