@@ -72,6 +72,19 @@ pub fn Draft.discard(edit self) {
 }
 
 fn save_in_temp_folder(script: Str) -> Path {
+  // The path is that of the one file that was made, which holds just the script.
+  claim if succeeds {
+    any file_changes.create_temp(parent) returned made { result == path_in(parent, made.0) }
+  }
+
+  claim file_changes.create_temp.calls.size <= 1 and io.File.add.calls.size <= 1
+  claim never uses files except [
+    file_changes.create_temp,
+    io.File.add,
+    io.File.sync,
+    io.sync_parent,
+  ]
+
   claim if succeeds {
     io.File.add(_, script) returned _ and io.sync_parent(result) returned _
   }
@@ -84,10 +97,13 @@ fn save_in_temp_folder(script: Str) -> Path {
   (name, file) = file_changes.create_temp(folder)
   file.add(script)
   file.sync()
-  path: Path = "{folder}/{name}"
+  path = path_in(folder, name)
   io.sync_parent(path)  // Otherwise a power loss could take the file's name.
   path
 }
+
+// A claim can't write out a path, so it calls this.
+fn path_in(folder: Path, name: Str) -> Path { "{folder}/{name}" }
 
 fn draft_notice(draft: Path) -> Text {
   claim result.bytes.ends_with("{draft}".bytes)

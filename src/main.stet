@@ -346,6 +346,7 @@ fn save_pieces(out: Path, pieces: [[u8]]) {
   claim before add_pieces(added, _) { added == pieces }
   claim if succeeds { add_pieces.calls.size == 1 and add_pieces never failed }
   claim if succeeds { io.save_or_print returned _ }
+  claim io.save_or_print.calls.size <= 1
   claim never uses files except [io.save_or_print]
 
   io.save_or_print(out, add => add_pieces(pieces, add))
