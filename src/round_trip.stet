@@ -93,5 +93,4 @@ pub proof fn line_endings_are_ignored(text: [u8], ending: [u8], saved: [u8], old
   claim grammar.refused_line(saved, old_file) == grammar.refused_line(text, old_file)
 
   same_lines(text, ending)
-  prove meanings(saved) == meanings(text)
 }

@@ -215,7 +215,6 @@ proof fn splits_the_same(text: [u8], ending: [u8]) {
   if end < text.size {
     spec rest = text[end + 1..].replace(['\n'], ending)
     replaces_first_line_feed(text, ending, end)
-    prove ending != ['\r'] or not rest.starts_with("\n")
     line_then_rest(text[..end], ending, rest)
     splits_the_same(text[end + 1..], ending)
   }
@@ -226,7 +225,6 @@ proof fn replaces_first_line_feed(text: [u8], ending: [u8], end: Int) {
   claim text.replace(['\n'], ending)
     == text[..end] + ending + text[end + 1..].replace(['\n'], ending)
 
-  prove text[end..].starts_with(['\n'])
   prove text.find_bytes(['\n']) == some(end)
 }
 

@@ -49,8 +49,5 @@ proof fn statement_is_plain(operation: Operation) {
 pub proof fn script_has_no_cr(operations: [Operation]) {
   claim not script_text(operations).has('\r')
 
-  if operations.last() is some(last) {
-    statement_is_plain(last)
-    script_has_no_cr(operations[..operations.size - 1])
-  }
+  if operations.last() is some(last) { script_has_no_cr(operations[..operations.size - 1]) }
 }
