@@ -5,6 +5,17 @@
   way to compare two files. So a first patch is written as a script, or by another tool.
 - **Should a patch name the old file that it's for?** SPEC.md says that a patch is a list of
   operations, so it holds no checksum. A wrong old file is noticed only if it's too short.
+- **Should a comment that seems to hold an operation be refused?** It's ignored. So if two lines are
+  joined, or parted only by a Unicode separator such as U+2028, the second operation is dropped with
+  no warning. Refusing that would also refuse some operations that were commented out on purpose.
+- **Should Ctrl-C wait until an edit is safe?** A signal just after the editor closes loses the edit,
+  and leaves the patch as it was. The gap is under a second for 2 million operations. The tool could
+  hold off signals there, but Ctrl-C would then no longer stop the save.
+- **Should `edit` read `--old` again for each try?** It's read once, before the editor opens, so that
+  it can be a pipe. If it's replaced meanwhile, copies are still checked against what it was.
+- **Should a refused script be reopened with new offsets?** SPEC.md has them right "after any edit".
+  That's taken to mean an accepted one, since a line with a mistake has no length. They could be
+  renewed where the only fault is a copy that reads past the end.
 
 ## Rules that must always hold
 1. If I turn a patch into a script and back, I get the same patch, byte for byte.
@@ -14,8 +25,9 @@
 4. Whatever I type as an offset makes no difference.
 5. A copy that reads past the end of the old file is refused, and I'm told its line's number.
 6. A refused or canceled edit leaves my patch as it was. So does one that's interrupted before the save.
-7. If the script that I saved can't be used, I don't lose what I typed.
+7. If the script that I saved is refused or can't be saved, I don't lose what I typed.
 8. A blank script never replaces my patch.
+9. The line endings that my editor saves make no difference.
 
 ## Other rules
 - Without `--old`, copies can't be checked. The patch is saved, with a message that says so.

@@ -61,7 +61,7 @@ LEB128, in as few bytes as they take. Nothing may follow the last operation.
   `compile` does the same with its source. Each tries to save a script just when it's accepted, saves
   exactly its operations, and then prints the script of the patch that it saved. `compile` leaves
   that out just when it finds that `--out` is /dev/stdout, under any name.
-- If `edit` changes the patch, it says so, and does that before it prints the script.
+- Once `edit` has saved a change to the patch, it says so, before it prints the script.
 - A refused or canceled `edit` doesn't write to the patch. Unless the patch is then saved, each script
   that the editor hands back, if it isn't blank, is kept in a synced file whose name you're told, or
   else is printed.
@@ -72,13 +72,15 @@ LEB128, in as few bytes as they take. Nothing may follow the last operation.
 - No index, sum or conversion in the tool's own code can go out of range.
 
 **Where the proofs stop.** They end at the calls to Stet's library, and trust it to parse the command
-line, run the editor, read and replace files, and notice that a patch has changed. The one line that
-hands each piece of a new file to the library is only tested. The proofs don't cover running out of
-memory, or another program swapping `--out` for an input after it was checked. If the tool is killed
-after the editor closes, but before the script is saved or kept, that edit is lost.
+line, run the editor, read and replace files, and notice that a patch has changed. The two lines that
+hand a new file's pieces to the library are only tested, and so is the one that joins a kept script's
+folder and name. The proofs don't cover running out of memory, or another program swapping `--out` for
+an input after it was checked. If Ctrl-C or another signal ends the tool after the editor closes, but
+before the script is saved or kept, that edit is lost.
 
 **Only tested:** that a command doesn't give up for no reason, other than over the script; which of 1
 and 2 it exits with; the reason that's given for an invalid line, and the wording of other messages;
 the answers to "edit it again?"; that you're told where a failed editor left its file; removing an
-earlier kept script; two edits at once; the reported size and SHA-256; that a kept script survives a
-power loss; and that a signal, a crash or a failing disk leaves the earlier file or the whole new one.
+earlier kept script; two edits at once; the reported size and SHA-256; that /dev/stdin and /dev/stdout
+lead to what's redirected; that a kept script survives a power loss; and that a signal, a crash or a
+failing disk leaves the earlier file or the whole new one.
