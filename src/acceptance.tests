@@ -12,7 +12,7 @@ test "a copy may end where the old file does, even an empty one" {
 
 test "an empty old file is still checked, and a missing one isn't" {
   expect accept("copy 0 1", some([])) fails Refusal { line_number: 1, problem: :past_end(0) }
-  expect accept("copy 0 1", none).operations == [:copy(0, 1)]
+  expect accept("copy 0 1", none).patch.operations == [:copy(0, 1)]
 }
 
 test "a mistake in the syntax is reported before an earlier copy that reads past the end" {

@@ -12,7 +12,6 @@ import ./acceptance { Blank, accept }
 import ./editor { Draft }
 import ./grammar
 import ./messages { say }
-import ./patch
 import ./patch_file
 import ./script { Refusal, Script }
 import ./script_writer
@@ -138,9 +137,9 @@ fn edit_patch(patch_path: Path, old_path: Path?) {
       last user.any_editor returned :saved(typed) and text == typed
     } else {
       last file_changes.snapshot(patch_path) returned snapshot
-        and last patch_file.decode(file) returned operations
+        and last patch_file.decode(file) returned opened
         and snapshot.bytes == some(file)
-        and text.bytes == script_writer.script_text(operations) + script_writer.help.bytes
+        and text.bytes == script_writer.script_text(opened) + script_writer.help.bytes
     }
   }
 
@@ -160,7 +159,7 @@ fn edit_patch(patch_path: Path, old_path: Path?) {
       and last user.any_editor returned :saved(typed)
       and last accept(text, _) returned accepted
       and text == typed.bytes
-      and bytes == patch_file.file_bytes(accepted.operations)
+      and bytes == patch_file.file_bytes(accepted.patch)
   }
 
   claim file_changes.snapshot.calls.size <= 1
@@ -200,7 +199,7 @@ fn edit_patch(patch_path: Path, old_path: Path?) {
   // The script that's printed is that of the patch that was saved.
   claim before print_script(shown) {
     last file_changes.Snapshot.replace_if_unchanged(_, _, bytes) returned _
-      and bytes == patch_file.file_bytes(shown.operations)
+      and bytes == patch_file.file_bytes(shown.patch)
   }
 
   claim if succeeds { print_script.calls.size == 1 and print_script never failed }
@@ -228,7 +227,7 @@ fn edit_patch(patch_path: Path, old_path: Path?) {
       fail editor.NoEdit.refused
     }
 
-    edited = patch_file.encode(accepted.operations)
+    edited = patch_file.encode(accepted.patch)
 
     // This fails if someone else has changed the patch since the editor opened. It's done even for
     // the same bytes, since an earlier run may have been stopped before they reached the disk.
@@ -276,7 +275,7 @@ fn compile(source: Path?, old_path: Path?, out: Path) {
     path == out
       and is_durable
       and last accept returned accepted
-      and bytes == patch_file.file_bytes(accepted.operations)
+      and bytes == patch_file.file_bytes(accepted.patch)
       and is_apart(source else stdin_path(), out)
       and is_apart(old_path, out)
   }
@@ -293,7 +292,7 @@ fn compile(source: Path?, old_path: Path?, out: Path) {
 
   // The script that's printed is that of the patch that was saved.
   claim before print_script(shown) {
-    last io.save(_, bytes, _) returned _ and bytes == patch_file.file_bytes(shown.operations)
+    last io.save(_, bytes, _) returned _ and bytes == patch_file.file_bytes(shown.patch)
   }
 
   // It's printed just when that can't add it to the patch.
@@ -311,7 +310,7 @@ fn compile(source: Path?, old_path: Path?, out: Path) {
   old_file = read_old_file(old_path)
   text = io.reader_or_stdin(source).read_all()
   accepted = accept(text, old_file)
-  io.save(out, patch_file.encode(accepted.operations))
+  io.save(out, patch_file.encode(accepted.patch))
   if not is_out_stdout { print_script(accepted) }
   say(outcome(accepted, old_file))
 }
@@ -325,7 +324,7 @@ fn build(patch_path: Path, old_path: Path, out: Path) {
       and last Script.build(shown, old_file) returned _
       and is_script_of(patch_path, shown)
       and is_read_from(old_path, copy old_file)
-      and pieces == patch.build(shown.operations, old_file)
+      and pieces == shown.patch.build(old_file)
   }
 
   claim after Script.build returned _ { save_pieces called }
@@ -387,7 +386,7 @@ spec fn is_read_from(path: Path?, contents: List<u8>?) -> Bool {
 // Whether the script has the operations that were read from that patch, with operation N on line N.
 spec fn is_script_of(patch_path: Path, shown: Script) -> Bool {
   (any io.read(from, _) returned file {
-    from == patch_path and file == patch_file.file_bytes(shown.operations)
+    from == patch_path and file == patch_file.file_bytes(shown.patch)
   }) and every i, line_number in shown.line_numbers { line_number == i + 1 }
 }
 
@@ -403,9 +402,9 @@ spec fn is_apart(input: Path?, out: Path) -> Bool {
 }
 
 fn print_script(shown: Script) {
-  claim if succeeds { io.printed() == script_writer.printed_text(shown.operations) }
+  claim if succeeds { io.printed() == script_writer.printed_text(shown.patch) }
 
-  text = script_writer.for_printing(shown.operations)
+  text = script_writer.for_printing(shown.patch)
   io.with_stdout(add => add(text))
 }
 

@@ -4,7 +4,7 @@ import server/scenarios {
   main_host, becomes_true, start_command, CommandResult, check_all_or_nothing, read_file,
   read_file_bytes, run_command, write_file,
 }
-import ./patch { Operation }
+import ./patch { Operation, Patch }
 
 const operations: List<Operation> = [:copy(0, 6), :insert(['n', 'e', 'w']), :copy(9, 6)]
 
@@ -22,6 +22,8 @@ const unchecked = "handpatch: the copies weren't checked, as there's no --old fi
 
 // A Windows editor saves an empty file as a byte-order mark.
 const blank_scripts: List<Text> = ["", "\n", " \n", "\u{feff}", "\u{feff}\r\n", "\u{a0}\u{200b}"]
+
+fn untied(listed: [Operation]) -> List<u8> { patch_file.encode(Patch { operations: copy listed }) }
 
 // This is how std/user tells the shell which file to edit.
 fn file_to_edit() -> Path {
@@ -62,7 +64,7 @@ fn with_tool(scene: fn()) {
 
       write_file("old", "hello old world")
       write_file("short", "hello old worl")
-      write_file("p", patch_file.encode(operations))
+      write_file("p", untied(operations))
       scene()
     },
   )
@@ -98,7 +100,7 @@ test "build saves nothing if a copy reads past the end" with scenarios {
 
 test "of several copies that read past the end, every command names the first" with scenarios {
   with_tool(() => {
-    write_file("p", patch_file.encode([:copy(0, 14), :copy(15, 0), :copy(0, 99)]))
+    write_file("p", untied([:copy(0, 14), :copy(15, 0), :copy(0, 99)]))
     write_file("script", run_command("show p").stdout)
     command = each("show p", "edit p", "build p --out new", "compile script --out new")
     refused = run_command("{command} --old short")
@@ -178,7 +180,7 @@ test "compile refuses a blank script, but an empty patch comes back from its own
 
     expect is_unchanged()
 
-    write_file("empty", patch_file.encode([]))
+    write_file("empty", untied([]))
     expect run_command("compile - --out p", input: run_command("show empty").stdout).exit_code == 0
     expect read_file_bytes("p") == read_file_bytes("empty")
   })
@@ -234,7 +236,7 @@ test "compile and build match a model" (lines: List<Typed>, typed_offset: Int) w
   })
 }
 
-fn is_unchanged() -> Bool { read_file_bytes("p") == patch_file.encode(operations) }
+fn is_unchanged() -> Bool { read_file_bytes("p") == untied(operations) }
 
 // Returns what's in each file that's left in the temporary folder.
 fn drafts() -> List<Text> {
@@ -274,7 +276,7 @@ test "an edit is saved, and its offsets are worked out again" with scenarios {
       stderr: "handpatch: the patch is saved\n" + unchecked,
     }
 
-    expect read_file_bytes("p") == patch_file.encode([:copy(0, 10), :insert(['!']), :copy(9, 6)])
+    expect read_file_bytes("p") == untied([:copy(0, 10), :insert(['!']), :copy(9, 6)])
     expect drafts().is_empty()
   })
 }
@@ -283,7 +285,7 @@ test "a patch that already reads past the end can be opened and mended" with sce
   with_tool(() => {
     write_file("saves/1", "copy 9 5")
     expect run_command("edit p --old short").exit_code == 0
-    expect read_file_bytes("p") == patch_file.encode([:copy(9, 5)])
+    expect read_file_bytes("p") == untied([:copy(9, 5)])
   })
 }
 
@@ -324,7 +326,7 @@ test "emptying the script cancels, but one with only comments is an empty patch"
 
     write_file("saves/2", script_writer.help)
     expect run_command("edit p").exit_code == 0
-    expect read_file_bytes("p") == patch_file.encode([])
+    expect read_file_bytes("p") == untied([])
   })
 }
 
@@ -363,7 +365,7 @@ test "of two edits at once, the later is refused and its script is kept" with sc
     _ = tasks.sleep(500ms)
     second = start_command("edit p")
     expect first.wait_for_exit(1m) == 0 and second.wait_for_exit(1m) == 2
-    expect read_file_bytes("p") == patch_file.encode([:copy(1, 1)])
+    expect read_file_bytes("p") == untied([:copy(1, 1)])
     expect drafts() == ["copy 2 2"]
   })
 }
@@ -375,7 +377,7 @@ test "a refused script can be edited again, as it was typed" with scenarios {
     edited = run_command("edit p --old short", input: each("\n", "y\n", "what?\n Yes \n"))
     expect edited.exit_code == 0 and edited.stderr.starts_with(past_short_file(2))
     expect read_file("seen/2") == "\ncopy 0 15 # offset 7"
-    expect read_file_bytes("p") == patch_file.encode([:copy(0, 14)])
+    expect read_file_bytes("p") == untied([:copy(0, 14)])
     expect drafts().is_empty()
   })
 }
@@ -420,7 +422,7 @@ test "a session of several tries matches a model" (first: Visit, later: Visits) 
     if ending is some(last) and visits[last] is :saves_good {
       expect edited.exit_code == 0 and drafts().is_empty()
       expect edited.stdout == "copy {last} 1                        # offset 0\n"
-      expect read_file_bytes("p") == patch_file.encode([:copy(last, 1)])
+      expect read_file_bytes("p") == untied([:copy(last, 1)])
     } else {
       expect edited.exit_code == 1 and edited.stdout == "" and is_unchanged()
       expect drafts() == if refusals == 0 { [] } else { [visits[refusals - 1].text(refusals - 1)] }
@@ -446,7 +448,7 @@ test "whichever sync fails, an edit is saved, kept or printed" with scenarios {
     expect becomes_true(1s, () => read_file("seen/1") is not none)
     main_host().edit_disk(disk => disk.syncs_before_failure = each(0..4))
     if editing.wait_for_exit(1m) == 0 {
-      expect read_file_bytes("p") == patch_file.encode([:copy(1, 2)])
+      expect read_file_bytes("p") == untied([:copy(1, 2)])
     } else {
       expect editing.stdout() == "copy 1 2\n"
     }
@@ -498,7 +500,7 @@ test "whatever fails, edit leaves the earlier patch or the whole new one" with s
     settings: ["EDITOR=fake"],
     other_programs: shortening_editor,
     () => {
-      write_file("p", patch_file.encode(operations))
+      write_file("p", untied(operations))
       check_all_or_nothing("edit p", reads: ["show p"])
     },
   )

@@ -1,5 +1,7 @@
 // A patch is a list of operations. Each adds some bytes to the end of the new file.
 
+pub data Patch { operations: List<Operation> }
+
 pub type Operation =
   | copy(start: Size, length: Size)  // a range of the old file
   | insert(List<u8>)                 // literal bytes
@@ -24,21 +26,21 @@ pub fn Operation.fits(self, old_size: Size) -> Bool {
 
 // Returns the new file as one piece for each operation. The pieces are borrowed and not joined,
 // since a small patch can describe a file that's larger than memory.
-pub fn build(operations: [Operation], old_file: [u8]) -> List<[u8]> {
+pub fn Patch.build(self, old_file: [u8]) -> List<[u8]> {
   claim if succeeds {
-    result.size == operations.size
-      and every i, operation in operations { yields(operation, old_file, result[i]) }
+    result.size == @operations.size
+      and every i, operation in @operations { yields(operation, old_file, result[i]) }
   }
 
   // It fails only for a copy that reads past the end, and names the first.
   claim if fails PastEnd { index } {
-    index < operations.size
-      and reads_past(operations[index], old_file.size)
-      and every i in 0..index { not reads_past(operations[i], old_file.size) }
+    index < @operations.size
+      and reads_past(@operations[index], old_file.size)
+      and every i in 0..index { not reads_past(@operations[i], old_file.size) }
   }
 
   var pieces = List<[u8]>()
-  for index, operation in operations {
+  for index, operation in @operations {
     if not operation.fits(old_file.size) { fail PastEnd { index } }
 
     pieces.push(match operation {

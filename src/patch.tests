@@ -1,6 +1,6 @@
 fn built(operations: [Operation], old_file: Str) -> Text {
   var new_file = List<u8>()
-  for piece in build(operations, old_file) { new_file.extend(piece) }
+  for piece in Patch { operations: copy operations }.build(old_file) { new_file.extend(piece) }
   new_file.utf8_lossy()
 }
 

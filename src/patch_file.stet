@@ -4,7 +4,7 @@
 // operations, so a file with any other spelling couldn't come back from its script unchanged.
 import cursor
 import leb128
-import ./patch { Operation }
+import ./patch { Operation, Patch }
 
 const magic = "HPATCH1\n"
 const copy_tag: u8 = 'C'
@@ -16,25 +16,18 @@ pub table Unreadable | message: Str {
   damaged            | "the patch is damaged"
 }
 
-pub fn encode(operations: [Operation]) -> List<u8> {
-  claim result == file_bytes(operations)
+pub fn encode(patch: Patch) -> List<u8> {
+  claim result == file_bytes(patch)
 
   var out = copy magic.bytes
-  leb128.put(edit out, u64(operations.size))
-  for i, operation in operations {
-    invariant out
-      == magic.bytes + leb128.encoding(operations.size) + operations[..i].flat_map(operation_bytes)
-
-    put_operation(edit out, operation)
-  }
-
+  put_operations(edit out, patch.operations)
   out
 }
 
-pub fn decode(file: [u8]) -> List<Operation> {
+pub fn decode(file: [u8]) -> Patch {
   claim if succeeds { file == file_bytes(result) }
-  claim every operations: List<Operation> {
-    if file == file_bytes(operations) { succeeds and result == operations }
+  claim every patch: Patch {
+    if file == file_bytes(patch) { succeeds and result == patch }
   }
 
   body = file.strip_prefix(magic) else fail Unreadable.not_a_patch
@@ -44,8 +37,21 @@ pub fn decode(file: [u8]) -> List<Operation> {
   }
 
   // This refuses padded numbers, and bytes after the last operation.
-  if encode(operations) != file { fail Unreadable.damaged }
-  operations
+  patch = Patch { operations }
+  if encode(patch) != file { fail Unreadable.damaged }
+  patch
+}
+
+fn put_operations(edit out: List<u8>, operations: [Operation]) {
+  claim out == old out + list_bytes(operations)
+
+  leb128.put(edit out, u64(operations.size))
+  for i, operation in operations {
+    invariant out
+      == old out + leb128.encoding(operations.size) + operations[..i].flat_map(operation_bytes)
+
+    put_operation(edit out, operation)
+  }
 }
 
 fn put_operation(edit out: List<u8>, operation: Operation) {
@@ -100,7 +106,7 @@ fn read_operation(edit input: cursor.Cursor) -> Operation {
   :copy(start, input.varint_size())
 }
 
-pub spec fn file_bytes(operations: [Operation]) -> List<u8> { magic.bytes + list_bytes(operations) }
+pub spec fn file_bytes(patch: Patch) -> List<u8> { magic.bytes + list_bytes(patch.operations) }
 
 spec fn list_bytes(operations: [Operation]) -> List<u8> {
   leb128.encoding(operations.size) + operations.flat_map(operation_bytes)

@@ -1,4 +1,4 @@
-const sample: List<Operation> = [:copy(300, 5), :insert([0xde, 0xad])]
+const sample = Patch { operations: [:copy(300, 5), :insert([0xde, 0xad])] }
 
 fn with_magic(body: [u8]) -> List<u8> { concat(["HPATCH1\n", body]) }
 
@@ -6,7 +6,7 @@ test "the format, worked by hand" {
   file = with_magic([2, 'C', 0xac, 0x02, 5, 'I', 2, 0xde, 0xad])
   expect encode(sample) == file
   expect decode(file) == sample
-  expect decode(with_magic([0])).is_empty()
+  expect decode(with_magic([0])).operations.is_empty()
 }
 
 test "another kind of file is refused" {
@@ -31,7 +31,7 @@ test "an unknown tag, a padded number and trailing bytes are refused" {
 }
 
 test "a start of 2^56 is read, and one that's larger is refused" {
-  expect decode(with_magic(concat([[1, 'C'], [0x80; 8], [1, 0]]))) == [:copy(1 << 56, 0)]
+  expect decode(with_magic(concat([[1, 'C'], [0x80; 8], [1, 0]]))).operations == [:copy(1 << 56, 0)]
   expect decode(with_magic(concat([[1, 'C', 0x81], [0x80; 7], [1, 0]]))) fails :damaged
 }
 
@@ -41,6 +41,6 @@ test "a changed byte is refused, or reads as the patch that has that encoding" (
 ) {
   var file = encode(sample)
   file[Int(position) % file.size] = byte
-  operations = decode(file) catch _ { return }
-  expect encode(operations) == file
+  patch = decode(file) catch _ { return }
+  expect encode(patch) == file
 }

@@ -4,72 +4,71 @@ import ./acceptance { accept }
 import ./grammar {
   is_blank, Meaning, line_meaning, lines_of, meaning_of, meanings, numbered_meanings,
 }
-import ./patch { Operation }
+import ./patch { Operation, Patch, reads_past }
 import ./patch_file
 import ./script { Script }
 import ./script_reader { entries, read }
 import ./script_writer {
-  empty_note, for_editor, for_printing, help, printed_text, gap, line_text, script_text, spaced_hex,
-  statement_text, total_length, write,
+  empty_note, for_editor, for_printing, help, printed_text, gap, line_text, operations_text,
+  script_text, spaced_hex, statement_text, total_length, write,
 }
 
 part proofs/round_trip
 
 // An unedited script is accepted, and has the same operations, with operation N on line N.
-pub proof fn script_reads_back(operations: List<Operation>) {
-  claim read(write(operations)).operations == operations
-  claim every i, line_number in read(write(operations)).line_numbers { line_number == i + 1 }
+pub proof fn script_reads_back(patch: Patch) {
+  claim read(write(patch)).patch == patch
+  claim every i, line_number in read(write(patch)).line_numbers { line_number == i + 1 }
 
-  script_means_operations(operations)
-  written_lines_are_numbered(operations)
-  spec back = read(write(operations))
-  prove every i in 0..operations.size {
-    entries(back.operations, back.line_numbers)[i] == (i + 1, meaning_of(operations[i]))
-      and back.operations[i] == operations[i]
+  script_means_operations(patch.operations)
+  written_lines_are_numbered(patch.operations)
+  spec back = read(write(patch))
+  prove every i in 0..patch.operations.size {
+    entries(back.patch.operations, back.line_numbers)[i] == (i + 1, meaning_of(patch.operations[i]))
+      and back.patch.operations[i] == patch.operations[i]
       and back.line_numbers[i] == i + 1
   }
 }
 
 // The same goes for the text that the editor opens, with its help, and the text that's printed.
 // Neither is blank, so each is accepted unless one of the patch's own copies reads past the end.
-pub proof fn unedited_script_is_accepted(operations: List<Operation>, old_file: List<u8>?) {
+pub proof fn unedited_script_is_accepted(patch: Patch, old_file: List<u8>?) {
   require if old_file is some(bytes) {
-    every operation in operations { not patch.reads_past(operation, bytes.size) }
+    every operation in patch.operations { not reads_past(operation, bytes.size) }
   }
 
-  claim accept(for_editor(operations), old_file) == Script.of(operations)
-  claim accept(for_printing(operations), old_file) == Script.of(operations)
+  claim accept(for_editor(patch), old_file) == Script.of(patch)
+  claim accept(for_printing(patch), old_file) == Script.of(patch)
 
-  spec edited = for_editor(operations)
-  spec printed = for_printing(operations)
+  spec edited = for_editor(patch)
+  spec printed = for_printing(patch)
 
   // This is the step that fails if a line of the help stops being a comment.
   prove is_notes(help.bytes)
-  accepted_with_notes(edited, operations, help.bytes, old_file)
-  if operations.is_empty() {
-    accepted_with_notes(printed, operations, empty_note.bytes, old_file)
+  accepted_with_notes(edited, patch, help.bytes, old_file)
+  if patch.operations.is_empty() {
+    accepted_with_notes(printed, patch, empty_note.bytes, old_file)
   } else {
-    accepted_with_notes(printed, operations, [], old_file)
+    accepted_with_notes(printed, patch, [], old_file)
   }
 }
 
 // A patch file that's turned into a script and back is the same, byte for byte.
 pub proof fn patch_comes_back(file: [u8]) {
-  claim if patch_file.decode(file) returns operations {
-    patch_file.encode(read(write(operations)).operations) == file
+  claim if patch_file.decode(file) returns patch {
+    patch_file.encode(read(write(patch)).patch) == file
   }
 
-  if patch_file.decode(file) returns operations { script_reads_back(operations) }
+  if patch_file.decode(file) returns patch { script_reads_back(patch) }
 }
 
 // The patch from an unedited script builds the same new file.
-pub proof fn rebuilds_same_file(operations: List<Operation>, old_file: [u8]) {
-  claim if patch.build(operations, old_file) returns pieces {
-    patch.build(patch_file.decode(patch_file.encode(read(write(operations)).operations)), old_file)
-      == pieces
+pub proof fn rebuilds_same_file(patch: Patch, old_file: [u8]) {
+  claim if patch.build(old_file) returns pieces {
+    patch_file.decode(patch_file.encode(read(write(patch)).patch)).build(old_file) == pieces
   }
 
-  script_reads_back(operations)
+  script_reads_back(patch)
 }
 
 // Two scripts that differ only in their comments, where the offsets are, read the same, and

@@ -1,18 +1,16 @@
-test "a generated patch comes back from its script" (operations: List<Operation>) {
-  file = patch_file.encode(operations)
-  expect patch_file.encode(read(write(patch_file.decode(file))).operations) == file
+test "a generated patch comes back from its script" (patch: Patch) {
+  file = patch_file.encode(patch)
+  expect patch_file.encode(read(write(patch_file.decode(file))).patch) == file
 }
 
 test "every byte value comes back" {
-  operations: List<Operation> = [:insert(List.filled_by(256, byte => u8(byte)))]
-  expect read(write(operations)).operations == operations
+  patch = Patch { operations: [:insert(List.filled_by(256, byte => u8(byte)))] }
+  expect read(write(patch)).patch == patch
 }
 
-test "what the editor opens and what's printed are accepted as they are" (
-  operations: List<Operation>,
-) {
-  text = each(for_editor(operations), for_printing(operations))
-  expect accept(text, none).operations == operations
+test "what the editor opens and what's printed are accepted as they are" (patch: Patch) {
+  text = each(for_editor(patch), for_printing(patch))
+  expect accept(text, none).patch == patch
 }
 
 table Ending | text: Str {
@@ -24,8 +22,8 @@ table Ending | text: Str {
 test "however each line is ended, no operation is lost or renumbered" (
   lines: List<(Operation, Ending)>,
 ) {
-  operations = lines.map(line => line.0)
+  patch = Patch { operations: lines.map(line => line.0) }
   var text = ""
-  for i, line in write(operations).lines() { text.add("{line}{lines[i].1.text}") }
-  expect read(text) == Script.of(operations)
+  for i, line in write(patch).lines() { text.add("{line}{lines[i].1.text}") }
+  expect read(text) == Script.of(patch)
 }

@@ -1,8 +1,8 @@
 // A script is a patch whose operations are on numbered lines, so that a refusal can name one.
-import ./patch { Operation }
+import ./patch { Patch, reads_past }
 
-pub data Script { operations: List<Operation>, line_numbers: List<Int> }
-  where line_numbers.size == operations.size
+pub data Script { patch: Patch, line_numbers: List<Int> }
+  where line_numbers.size == patch.operations.size
 
 pub data Refusal { line_number: Int, problem: Problem }
 
@@ -31,27 +31,27 @@ fn Problem.message(self) -> Text {
 }
 
 // Numbers the operations as script_writer lays them out.
-pub fn Script.of(take operations: List<Operation>) -> Script {
-  claim result.operations == old operations
+pub fn Script.of(take patch: Patch) -> Script {
+  claim result.patch == old patch
   claim every i, line_number in result.line_numbers { line_number == i + 1 }
 
-  line_numbers = List.filled_by(operations.size, i => i + 1)
-  Script { operations, line_numbers }
+  line_numbers = List.filled_by(patch.operations.size, i => i + 1)
+  Script { patch, line_numbers }
 }
 
-// Returns the pieces of the new file, as `patch.build` does.
+// Returns the pieces of the new file, as `Patch.build` does.
 pub fn Script.build(self, old_file: [u8]) -> List<[u8]> {
-  claim if succeeds { result == patch.build(@operations, old_file) }
-  claim fails == any operation in @operations { patch.reads_past(operation, old_file.size) }
+  claim if succeeds { result == @patch.build(old_file) }
+  claim fails == any operation in @patch.operations { reads_past(operation, old_file.size) }
 
   // It names the first such copy, and the old file's true size.
   claim if fails Refusal { line_number, problem } {
-    @operations.find_where(operation => patch.reads_past(operation, old_file.size)) is some(first)
+    @patch.operations.find_where(operation => reads_past(operation, old_file.size)) is some(first)
       and line_number == @line_numbers[first]
       and problem == :past_end(old_file.size)
   }
 
-  patch.build(@operations, old_file) catch past_end {
+  @patch.build(old_file) catch past_end {
     fail Refusal { line_number: @line_numbers[past_end.index], problem: :past_end(old_file.size) }
   }
 }

@@ -1,7 +1,7 @@
 // Reads a script that a person may have edited. The claims hold it to the rules in grammar.stet.
 import codec
 import ./grammar { meaning_of, meanings, numbered_meanings }
-import ./patch { Operation }
+import ./patch { Operation, Patch }
 import ./script { Problem, Refusal, Script }
 
 const line_breaks = ascii_set("\r\n")
@@ -9,7 +9,7 @@ const line_breaks = ascii_set("\r\n")
 pub fn read(text: [u8]) -> Script {
   // The script has what each line means, in order and with that line's number, and nothing else.
   claim if succeeds {
-    entries(result.operations, result.line_numbers) == numbered_meanings(meanings(text))
+    entries(result.patch.operations, result.line_numbers) == numbered_meanings(meanings(text))
   }
 
   // It's refused only if a line is invalid, and the refusal names the first.
@@ -34,7 +34,7 @@ pub fn read(text: [u8]) -> Script {
     }
   }
 
-  Script { operations, line_numbers }
+  Script { patch: Patch { operations }, line_numbers }
 }
 
 // The library's `lines` doesn't end a line at a bare CR, so a comment would swallow what follows.

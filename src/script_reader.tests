@@ -5,21 +5,22 @@ fn problem_in(line: Str) -> Problem? {
 
 test "blank lines and comments are skipped, but count as lines" {
   expect read("# a note\ncopy 1 2 # offset 99\n\n \t\ninsert 0a#ff\n#copy 3 4")
-    == Script { operations: [:copy(1, 2), :insert([0x0a])], line_numbers: [2, 5] }
-  expect read("").operations.is_empty()
+    == Script { patch: Patch { operations: [:copy(1, 2), :insert([0x0a])] }, line_numbers: [2, 5] }
+  expect read("").patch.operations.is_empty()
 }
 
 test "spacing, the case of hex digits and the base of a number are free" {
-  expect read("\tcopy  0x1F\t010\n insert DEad be  eF\ninsert").operations
+  expect read("\tcopy  0x1F\t010\n insert DEad be  eF\ninsert").patch.operations
     == [:copy(31, 10), :insert([0xde, 0xad, 0xbe, 0xef]), :insert([])]
 }
 
 test "a script from a Windows editor is read" {
-  expect read("\u{feff}copy 1 2\r\ninsert ff\r\n").operations == [:copy(1, 2), :insert([0xff])]
+  expect read("\u{feff}copy 1 2\r\ninsert ff\r\n").patch.operations
+    == [:copy(1, 2), :insert([0xff])]
 }
 
 test "a comment needn't be UTF-8" {
-  expect read(concat(["copy 1 2 # caf", [0xe9]])).operations == [:copy(1, 2)]
+  expect read(concat(["copy 1 2 # caf", [0xe9]])).patch.operations == [:copy(1, 2)]
 }
 
 test "the first bad line is named" {
@@ -37,7 +38,7 @@ test "each mistake has its own reason" {
 }
 
 test "a number that's too large is refused, and never wraps" {
-  expect read("copy 72057594037927936 0").operations == [:copy(1 << 56, 0)]
+  expect read("copy 72057594037927936 0").patch.operations == [:copy(1 << 56, 0)]
   expect problem_in("copy {each("72057594037927937", "18446744073709551616")} 0") == :bad_number
   expect problem_in("copy 0 0xffffffffffffffff") == :bad_number
 }

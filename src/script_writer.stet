@@ -1,6 +1,6 @@
 // Writes a patch as a script. Operation N is on line N, so there's no heading.
 import codec
-import ./patch { Operation }
+import ./patch { Operation, Patch }
 
 part proofs/script_writer
 
@@ -22,26 +22,32 @@ pub const help = """
 pub const empty_note = "# no operations\n"
 
 // The script that the user's editor opens.
-pub fn for_editor(operations: [Operation]) -> Text {
-  claim result == script_text(operations) + help.bytes
+pub fn for_editor(patch: Patch) -> Text {
+  claim result == script_text(patch) + help.bytes
 
-  write(operations) + help
+  write(patch) + help
 }
 
 // The script that goes to standard output.
-pub fn for_printing(operations: [Operation]) -> Text {
-  claim result == printed_text(operations)
+pub fn for_printing(patch: Patch) -> Text {
+  claim result == printed_text(patch)
 
-  if operations.is_empty() { empty_note } else { write(operations) }
+  if patch.operations.is_empty() { empty_note } else { write(patch) }
 }
 
-pub fn write(operations: [Operation]) -> Text {
-  claim result == script_text(operations)
+pub fn write(patch: Patch) -> Text {
+  claim result == script_text(patch)
+
+  write_operations(patch.operations)
+}
+
+fn write_operations(operations: [Operation]) -> Text {
+  claim result == operations_text(operations)
 
   // An i128 holds the total of any list of lengths, so no patch is too large to show.
   var script = "", offset: i128 = 0
   for i, operation in operations {
-    invariant script == script_text(operations[..i]) and offset == total_length(operations[..i])
+    invariant script == operations_text(operations[..i]) and offset == total_length(operations[..i])
 
     text = statement(operation)
     padding = " ".repeat(statement_width - text.size)
@@ -71,9 +77,9 @@ fn statement(operation: Operation) -> Text {
 
 // Line i is operation i, and its comment is the sum of the lengths of the operations before it.
 pub proof fn offsets_add_up(operations: [Operation]) {
-  claim write(operations).bytes.parts('\n').size == operations.size + 1
+  claim write_operations(operations).bytes.parts('\n').size == operations.size + 1
   claim every i in 0..operations.size {
-    write(operations).bytes.parts('\n')[i].cut('#').1
+    write_operations(operations).bytes.parts('\n')[i].cut('#').1
       == some(" offset ".bytes + signed_decimal(total_length(operations[..i])))
   }
 
@@ -87,10 +93,10 @@ pub proof fn offsets_add_up(operations: [Operation]) {
 }
 
 // An offset is where the operation's bytes really land in the new file.
-pub proof fn offsets_are_positions(operations: [Operation], old_file: [u8], i: Int) {
-  require 0 <= i < operations.size
-  claim if patch.build(operations, old_file) returns pieces {
-    pieces[..i].sum(piece => piece.size) == total_length(operations[..i])
+pub proof fn offsets_are_positions(patch: Patch, old_file: [u8], i: Int) {
+  require 0 <= i < patch.operations.size
+  claim if patch.build(old_file) returns pieces {
+    pieces[..i].sum(piece => piece.size) == total_length(patch.operations[..i])
   }
 }
 
@@ -104,14 +110,16 @@ spec fn length_of(operation: Operation) -> Int {
   }
 }
 
-pub spec fn printed_text(operations: [Operation]) -> [u8] {
-  if operations.size == 0 { empty_note.bytes } else { script_text(operations) }
+pub spec fn printed_text(patch: Patch) -> [u8] {
+  if patch.operations.size == 0 { empty_note.bytes } else { script_text(patch) }
 }
 
-pub spec fn script_text(operations: [Operation]) -> [u8] {
+pub spec fn script_text(patch: Patch) -> [u8] { operations_text(patch.operations) }
+
+pub spec fn operations_text(operations: [Operation]) -> [u8] {
   last = operations.last() else return []
   before = operations[..operations.size - 1]
-  script_text(before) + line_text(last, total_length(before)) + ['\n']
+  operations_text(before) + line_text(last, total_length(before)) + ['\n']
 }
 
 pub spec fn line_text(operation: Operation, offset: Int) -> [u8] {

@@ -3,15 +3,18 @@ part of acceptance
 
 // The first operation that reads past the end is on the first line that does.
 proof fn first_copy_has_first_line(script: Script, lines: [Meaning], old_size: Int) {
-  require script_reader.entries(script.operations, script.line_numbers) == numbered_meanings(lines)
-  claim match script.operations.find_where(operation => patch.reads_past(operation, old_size)) {
+  require script_reader.entries(script.patch.operations, script.line_numbers)
+    == numbered_meanings(lines)
+  claim match script.patch.operations.find_where(
+    operation => patch.reads_past(operation, old_size)
+  ) {
     some(first) =>
       lines.find_where(line => ends_beyond(line, old_size)) == some(script.line_numbers[first] - 1)
     none => lines.find_where(line => ends_beyond(line, old_size)) is none
   }
 
   first_entry_has_first_line(lines, old_size)
-  prove every i, operation in script.operations {
+  prove every i, operation in script.patch.operations {
     numbered_meanings(lines)[i] == (script.line_numbers[i], grammar.meaning_of(operation))
       and ends_beyond(numbered_meanings(lines)[i].1, old_size)
         == patch.reads_past(operation, old_size)

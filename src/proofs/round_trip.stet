@@ -81,14 +81,14 @@ proof fn splits_at_line_feeds(text: [u8]) {
 }
 
 proof fn script_means_operations(operations: [Operation]) {
-  claim meanings(script_text(operations)) == operations.map(meaning_of) + [Meaning.blank]
+  claim meanings(operations_text(operations)) == operations.map(meaning_of) + [Meaning.blank]
 
   script_writer.script_has_lines(operations)
   script_writer.script_has_no_cr(operations)
-  splits_at_line_feeds(script_text(operations))
+  splits_at_line_feeds(operations_text(operations))
   script_starts_with_letter(operations)
   prove every i in 0..operations.size {
-    meanings(script_text(operations))[i] == meaning_of(operations[i])
+    meanings(operations_text(operations))[i] == meaning_of(operations[i])
   } by {
     line_means_operation(operations[i], total_length(operations[..i]))
   }
@@ -96,7 +96,7 @@ proof fn script_means_operations(operations: [Operation]) {
 
 // So it can't be mistaken for a byte-order mark.
 proof fn script_starts_with_letter(operations: [Operation]) {
-  claim script_text(operations).size == 0 or script_text(operations)[0] is 'c' | 'i'
+  claim operations_text(operations).size == 0 or operations_text(operations)[0] is 'c' | 'i'
 }
 
 proof fn written_lines_are_numbered(operations: [Operation]) {
@@ -137,15 +137,15 @@ proof fn comment_is_not_blank(text: [u8]) {
 
 proof fn notes_change_nothing(operations: [Operation], notes: [u8]) {
   require is_notes(notes)
-  claim meanings(script_text(operations) + notes).size >= operations.size
-  claim every i, meaning in meanings(script_text(operations) + notes) {
+  claim meanings(operations_text(operations) + notes).size >= operations.size
+  claim every i, meaning in meanings(operations_text(operations) + notes) {
     meaning == if i < operations.size { meaning_of(operations[i]) } else { :blank }
   }
 
-  claim numbered_meanings(meanings(script_text(operations) + notes))
-    == numbered_meanings(meanings(script_text(operations)))
+  claim numbered_meanings(meanings(operations_text(operations) + notes))
+    == numbered_meanings(meanings(operations_text(operations)))
 
-  spec text = script_text(operations) + notes
+  spec text = operations_text(operations) + notes
   script_writer.lines_then_rest(operations, notes)
   script_starts_with_letter(operations)
   script_writer.script_has_no_cr(operations)
@@ -162,20 +162,16 @@ proof fn notes_change_nothing(operations: [Operation], notes: [u8]) {
   script_means_operations(operations)
 }
 
-proof fn accepted_with_notes(
-  text: Text,
-  operations: List<Operation>,
-  notes: [u8],
-  old_file: List<u8>?,
-) {
-  require text.bytes == script_text(operations) + notes, is_notes(notes)
-  require operations.size > 0 or notes.has('#')
+proof fn accepted_with_notes(text: Text, patch: Patch, notes: [u8], old_file: List<u8>?) {
+  require text.bytes == script_text(patch) + notes, is_notes(notes)
+  require patch.operations.size > 0 or notes.has('#')
   require if old_file is some(bytes) {
-    every operation in operations { not patch.reads_past(operation, bytes.size) }
+    every operation in patch.operations { not reads_past(operation, bytes.size) }
   }
 
-  claim accept(text, old_file) == Script.of(operations)
+  claim accept(text, old_file) == Script.of(patch)
 
+  spec operations = patch.operations
   prove text.bytes.has('#') by {
     if operations.size > 0 { script_has_comment(operations) }
   }
@@ -185,17 +181,17 @@ proof fn accepted_with_notes(
   script_means_operations(operations)
   written_lines_are_numbered(operations)
   spec back = read(text)
-  prove back.operations.size == operations.size
+  prove back.patch.operations.size == operations.size
   prove every i in 0..operations.size {
-    entries(back.operations, back.line_numbers)[i] == (i + 1, meaning_of(operations[i]))
-      and back.operations[i] == operations[i]
+    entries(back.patch.operations, back.line_numbers)[i] == (i + 1, meaning_of(operations[i]))
+      and back.patch.operations[i] == operations[i]
       and back.line_numbers[i] == i + 1
   }
 }
 
 proof fn script_has_comment(operations: [Operation]) {
   require operations.size > 0
-  claim script_text(operations).has('#')
+  claim operations_text(operations).has('#')
 }
 
 proof fn same_lines(text: [u8], ending: [u8]) {

@@ -2,10 +2,10 @@
 part of script_writer
 
 pub proof fn script_has_lines(operations: [Operation]) {
-  claim script_text(operations).parts('\n').size == operations.size + 1
-  claim script_text(operations).parts('\n')[operations.size].size == 0
+  claim operations_text(operations).parts('\n').size == operations.size + 1
+  claim operations_text(operations).parts('\n')[operations.size].size == 0
   claim every i in 0..operations.size {
-    script_text(operations).parts('\n')[i]
+    operations_text(operations).parts('\n')[i]
       == line_text(operations[i], total_length(operations[..i]))
   }
 
@@ -13,7 +13,8 @@ pub proof fn script_has_lines(operations: [Operation]) {
 }
 
 pub proof fn lines_then_rest(operations: [Operation], rest: [u8]) {
-  claim (script_text(operations) + rest).parts('\n') == line_texts(operations) + rest.parts('\n')
+  claim (operations_text(operations) + rest).parts('\n')
+    == line_texts(operations) + rest.parts('\n')
 
   if operations.last() is some(last) {
     before = operations[..operations.size - 1]
@@ -47,7 +48,7 @@ proof fn statement_is_plain(operation: Operation) {
 }
 
 pub proof fn script_has_no_cr(operations: [Operation]) {
-  claim not script_text(operations).has('\r')
+  claim not operations_text(operations).has('\r')
 
   if operations.last() is some(last) { script_has_no_cr(operations[..operations.size - 1]) }
 }
