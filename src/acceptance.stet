@@ -26,12 +26,14 @@ pub fn accept(text: [u8], old_file: List<u8>?) -> Script {
     every operation in result.patch.operations { not patch.reads_past(operation, bytes.size) }
   }
 
-  // Nobody empties a patch by accident: that takes a script with a comment in it.
-  claim if succeeds { result.patch.operations.size > 0 or text.has('#') }
+  // Nobody empties a patch by accident: that takes a script with a comment or an `old` line.
+  claim if succeeds {
+    result.patch.operations.size > 0 or result.patch.tie is not none or text.has('#')
+  }
 
   if text.utf8() is some(decoded) and decoded.is_blank() { fail Blank {} }
   accepted = script_reader.read(text)
-  proof if accepted.patch.operations.is_empty() and not text.has('#') { no_words_is_blank(text) }
+  proof if accepted.line_numbers.is_empty() and not text.has('#') { no_words_is_blank(text) }
   if old_file is some(bytes) {
     proof first_copy_has_first_line(accepted, meanings(text), bytes.size)
     _ = accepted.build(bytes)

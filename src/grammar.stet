@@ -1,8 +1,13 @@
 // What a script means. This is only for claims, and shares no code with script_reader.
 import codec
-import ./patch { Operation }
+import ./patch { Operation, Patch }
 
-pub spec type Meaning = blank | copy(start: Int, length: Int) | insert(List<u8>) | invalid
+pub spec type Meaning =
+  | blank
+  | tie(size: Int, digest: List<u8>)
+  | copy(start: Int, length: Int)
+  | insert(List<u8>)
+  | invalid
 
 // Whether there's nothing to see: only white space, in Unicode's sense, and byte-order marks.
 pub spec fn is_blank(text: [u8]) -> Bool {
@@ -10,7 +15,19 @@ pub spec fn is_blank(text: [u8]) -> Bool {
 }
 
 // The meaning of each line.
-pub spec fn meanings(text: [u8]) -> [Meaning] { lines_of(text).map(line_meaning) }
+pub spec fn meanings(text: [u8]) -> [Meaning] { in_context(lines_of(text).map(line_meaning)) }
+
+// An `old` line is invalid if there's anything but blank lines and comments before it.
+pub spec fn in_context(lines: [Meaning]) -> [Meaning] {
+  range_list(0, lines.size)
+    .map(i => if is_misplaced(lines, i) { Meaning.invalid } else { lines[i] })
+}
+
+pub spec fn is_misplaced(lines: [Meaning], index: Int) -> Bool {
+  require 0 <= index < lines.size
+
+  lines[index] is :tie(_, _) and any i in 0..index { lines[i] is not :blank }
+}
 
 pub spec fn lines_of(text: [u8]) -> [[u8]] {
   split_lines(if text.starts_with([0xef, 0xbb, 0xbf]) { text[3..] } else { text })
@@ -57,6 +74,12 @@ pub spec fn words_meaning(words: [[u8]]) -> Meaning {
     :copy(start, length)
   } else if words[0] == "insert".bytes and every word in words[1..] { codec.is_hex(word) } {
     :insert(words[1..].flat_map(bytes_of))
+  } else if words[0] == "old".bytes
+      and words.size == 3
+      and number_of(words[1]) is some(size)
+      and words[2].size == 64
+      and codec.is_hex(words[2]) {
+    :tie(size, bytes_of(words[2]))
   } else {
     :invalid
   }
@@ -68,6 +91,12 @@ pub spec fn number_of(word: [u8]) -> Int? {
 }
 
 pub spec fn bytes_of(word: [u8]) -> [u8] { codec.hex_decoded(word) else [] }
+
+// What the lines of a patch's script have to mean, leaving out those that are blank.
+pub spec fn patch_meanings(patch: Patch) -> [Meaning] {
+  tie = patch.tie else return patch.operations.map(meaning_of)
+  [Meaning.tie(tie.size, tie.digest)] + patch.operations.map(meaning_of)
+}
 
 pub spec fn meaning_of(operation: Operation) -> Meaning {
   match operation {

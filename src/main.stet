@@ -150,7 +150,7 @@ fn edit_patch(patch_path: Path, old_path: Path?) {
       and is_read_from(old_path, old_file)
   }
 
-  // The patch is only ever replaced by that text's operations, once it has been accepted, and only
+  // The patch is only ever replaced by what that text says, once it has been accepted, and only
   // if it's still as it was read.
   claim before file_changes.Snapshot.replace_if_unchanged(snapshot, path, bytes) {
     path == patch_path
@@ -270,7 +270,7 @@ fn compile(source: Path?, old_path: Path?, out: Path) {
   claim io.reader_or_stdin.calls.size <= 1
   claim never uses Stdin except [io.reader_or_stdin, io.Reader.read_all]
 
-  // Only the operations of an accepted script are saved, and never over an input.
+  // Only an accepted script's patch is saved, and never over an input.
   claim before io.save(path, bytes, is_durable) {
     path == out
       and is_durable
@@ -383,7 +383,7 @@ spec fn is_read_from(path: Path?, contents: List<u8>?) -> Bool {
   }
 }
 
-// Whether the script has the operations that were read from that patch, with operation N on line N.
+// Whether the script has what was read from that patch, on lines 1, 2 and so on.
 spec fn is_script_of(patch_path: Path, shown: Script) -> Bool {
   (any io.read(from, _) returned file {
     from == patch_path and file == patch_file.file_bytes(shown.patch)

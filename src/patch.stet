@@ -1,6 +1,12 @@
 // A patch is a list of operations. Each adds some bytes to the end of the new file.
 
-pub data Patch { operations: List<Operation> }
+pub data Patch { tie: Fingerprint? = none, operations: List<Operation> }
+
+// A file's size and SHA-256. A tied patch has those of the old file that it's for.
+pub data Fingerprint { size: Size, digest: Digest }
+
+pub const digest_size = 32
+pub type Digest = List<u8> where it.size == digest_size
 
 pub type Operation =
   | copy(start: Size, length: Size)  // a range of the old file
@@ -8,6 +14,11 @@ pub type Operation =
 
 // The operation at this index copies from beyond the end of the old file.
 pub data PastEnd { index: Size }
+
+// Returns how many lines come before the operations in this patch's script.
+pub fn Patch.heading_size(self) -> Size {
+  if @tie is none { 0 } else { 1 }
+}
 
 // Returns how many bytes this adds to the new file.
 pub fn Operation.length(self) -> Size {

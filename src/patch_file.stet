@@ -1,12 +1,13 @@
 // The bytes of a patch file, which README.md describes.
 //
-// Each patch has just one encoding, and `decode` accepts no other. A script holds only the
-// operations, so a file with any other spelling couldn't come back from its script unchanged.
+// Each patch has just one encoding, and `decode` accepts no other. A script holds only the tie
+// and the operations, so a file with any other spelling couldn't come back from it unchanged.
 import cursor
 import leb128
-import ./patch { Operation, Patch }
+import ./patch { Fingerprint, Operation, Patch, digest_size }
 
 const magic = "HPATCH1\n"
+const tied_magic = "HPTIED1\n"
 const copy_tag: u8 = 'C'
 const insert_tag: u8 = 'I'
 
@@ -19,7 +20,7 @@ pub table Unreadable | message: Str {
 pub fn encode(patch: Patch) -> List<u8> {
   claim result == file_bytes(patch)
 
-  var out = copy magic.bytes
+  var out = header(patch.tie)
   put_operations(edit out, patch.operations)
   out
 }
@@ -30,16 +31,30 @@ pub fn decode(file: [u8]) -> Patch {
     if file == file_bytes(patch) { succeeds and result == patch }
   }
 
-  body = file.strip_prefix(magic) else fail Unreadable.not_a_patch
+  is_tied = file.starts_with(tied_magic)
+  body =
+    file.strip_prefix(if is_tied { tied_magic } else { magic }) else fail Unreadable.not_a_patch
   var input = cursor.new(body)
-  operations = read_operations(edit input) catch cursor.Error(error) {
+  patch = {
+    tie = if is_tied { some(read_tie(edit input)) } else { none }
+    Patch { tie, operations: read_operations(edit input) }
+  } catch cursor.Error(error) {
     fail if error.kind is :truncated { Unreadable.truncated } else { Unreadable.damaged }
   }
 
   // This refuses padded numbers, and bytes after the last operation.
-  patch = Patch { operations }
   if encode(patch) != file { fail Unreadable.damaged }
   patch
+}
+
+fn header(tie: Fingerprint?) -> List<u8> {
+  claim result == header_bytes(tie)
+
+  recorded = tie else return copy magic.bytes
+  var out = copy tied_magic.bytes
+  leb128.put(edit out, u64(recorded.size))
+  out.extend(recorded.digest)
+  out
 }
 
 fn put_operations(edit out: List<u8>, operations: [Operation]) {
@@ -68,6 +83,17 @@ fn put_operation(edit out: List<u8>, operation: Operation) {
       cursor.put_length_prefixed(edit out, bytes)
     }
   }
+}
+
+fn read_tie(edit input: cursor.Cursor) -> Fingerprint {
+  claim every tie: Fingerprint {
+    if (old input.rest).starts_with(tie_bytes(tie)) {
+      succeeds and result == tie and old input.rest == tie_bytes(tie) + input.rest
+    }
+  }
+
+  size = input.varint_size()
+  Fingerprint { size, digest: copy input.bytes(digest_size) }
 }
 
 fn read_operations(edit input: cursor.Cursor) -> List<Operation> {
@@ -106,7 +132,15 @@ fn read_operation(edit input: cursor.Cursor) -> Operation {
   :copy(start, input.varint_size())
 }
 
-pub spec fn file_bytes(patch: Patch) -> List<u8> { magic.bytes + list_bytes(patch.operations) }
+pub spec fn file_bytes(patch: Patch) -> List<u8> {
+  header_bytes(patch.tie) + list_bytes(patch.operations)
+}
+
+spec fn header_bytes(tie: Fingerprint?) -> List<u8> {
+  if tie is some(recorded) { tied_magic.bytes + tie_bytes(recorded) } else { magic.bytes }
+}
+
+spec fn tie_bytes(tie: Fingerprint) -> List<u8> { leb128.encoding(tie.size) + tie.digest }
 
 spec fn list_bytes(operations: [Operation]) -> List<u8> {
   leb128.encoding(operations.size) + operations.flat_map(operation_bytes)

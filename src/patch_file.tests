@@ -1,5 +1,7 @@
 const sample = Patch { operations: [:copy(300, 5), :insert([0xde, 0xad])] }
 
+const tied = Patch { ..sample, tie: Fingerprint { size: 305, digest: List.filled(32, u8(7)) } }
+
 fn with_magic(body: [u8]) -> List<u8> { concat(["HPATCH1\n", body]) }
 
 test "the format, worked by hand" {
@@ -9,12 +11,19 @@ test "the format, worked by hand" {
   expect decode(with_magic([0])).operations.is_empty()
 }
 
+test "a tied patch's format, worked by hand" {
+  file = concat(["HPTIED1\n", [0xb1, 0x02], [7; 32], [2, 'C', 0xac, 0x02, 5, 'I', 2, 0xde, 0xad]])
+  expect encode(tied) == file
+  expect decode(file) == tied
+  expect decode(concat(["HPTIED1\n", [0x80, 0x00], [7; 32], [0]])) fails :damaged
+}
+
 test "another kind of file is refused" {
   expect decode(each("", "copy 0 5\n", "HPATCH2\n\0")) fails :not_a_patch
 }
 
 test "a patch that's cut short anywhere is refused" {
-  file = encode(sample)
+  file = encode(each(sample, tied))
   expect decode(file[..each(magic.size..file.size)]) fails :truncated
 }
 
@@ -39,7 +48,7 @@ test "a changed byte is refused, or reads as the patch that has that encoding" (
   position: u8,
   byte: u8,
 ) {
-  var file = encode(sample)
+  var file = encode(each(sample, tied))
   file[Int(position) % file.size] = byte
   patch = decode(file) catch _ { return }
   expect encode(patch) == file

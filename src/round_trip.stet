@@ -15,7 +15,7 @@ import ./script_writer {
 
 part proofs/round_trip
 
-// An unedited script is accepted, and has the same operations, with operation N on line N.
+// An unedited script is accepted, and has the same tie and operations, on lines 1, 2 and so on.
 pub proof fn script_reads_back(patch: Patch) {
   claim read(write(patch)).patch == patch
   claim every i, line_number in read(write(patch)).line_numbers { line_number == i + 1 }
@@ -24,7 +24,7 @@ pub proof fn script_reads_back(patch: Patch) {
   written_lines_are_numbered(patch.operations)
   spec back = read(write(patch))
   prove every i in 0..patch.operations.size {
-    entries(back.patch.operations, back.line_numbers)[i] == (i + 1, meaning_of(patch.operations[i]))
+    entries(back.patch, back.line_numbers)[i] == (i + 1, meaning_of(patch.operations[i]))
       and back.patch.operations[i] == patch.operations[i]
       and back.line_numbers[i] == i + 1
   }

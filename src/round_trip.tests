@@ -1,3 +1,5 @@
+import ./patch { Fingerprint }
+
 test "a generated patch comes back from its script" (patch: Patch) {
   file = patch_file.encode(patch)
   expect patch_file.encode(read(write(patch_file.decode(file))).patch) == file
@@ -20,10 +22,13 @@ table Ending | text: Str {
 }
 
 test "however each line is ended, no operation is lost or renumbered" (
+  tie: Fingerprint?,
+  tie_ending: Ending,
   lines: List<(Operation, Ending)>,
 ) {
-  patch = Patch { operations: lines.map(line => line.0) }
+  patch = Patch { tie, operations: lines.map(line => line.0) }
+  endings = List.filled(patch.heading_size(), tie_ending) + lines.map(line => line.1)
   var text = ""
-  for i, line in write(patch).lines() { text.add("{line}{lines[i].1.text}") }
+  for i, line in write(patch).lines() { text.add("{line}{endings[i].text}") }
   expect read(text) == Script.of(patch)
 }

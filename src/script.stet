@@ -1,8 +1,10 @@
-// A script is a patch whose operations are on numbered lines, so that a refusal can name one.
+// A script is a patch whose tie and operations are on numbered lines, so that a refusal can name
+// one.
 import ./patch { Patch, reads_past }
 
+// If the patch is tied, the first number is that of its `old` line.
 pub data Script { patch: Patch, line_numbers: List<Int> }
-  where line_numbers.size == patch.operations.size
+  where line_numbers.size == patch.heading_size() + patch.operations.size
 
 pub data Refusal { line_number: Int, problem: Problem }
 
@@ -11,6 +13,8 @@ pub type Problem =
   | not_start_and_length
   | bad_number
   | bad_hex
+  | not_size_and_hash
+  | misplaced_tie
   | past_end(old_size: Size)
 
 pub fn Refusal.message(self) -> Text {
@@ -25,17 +29,20 @@ fn Problem.message(self) -> Text {
     :not_start_and_length => "a copy takes a start and a length, as in: copy 16 4"
     :bad_number => "a start or a length is a number from 0 to 2^56, such as 16 or 0x10"
     :bad_hex => "an insert takes two hex digits for each byte, as in: insert 0a ff"
+    :not_size_and_hash =>
+      "an old line takes a size from 0 to 2^56, and then a SHA-256 of 64 hex digits"
+    :misplaced_tie => "there can be just one old line, and it comes before the operations"
     :past_end(old_size) =>
       "the copy reads past the end of the old file, which has {old_size.with_noun("byte", "bytes")}"
   }
 }
 
-// Numbers the operations as script_writer lays them out.
+// Numbers the lines as script_writer lays them out.
 pub fn Script.of(take patch: Patch) -> Script {
   claim result.patch == old patch
   claim every i, line_number in result.line_numbers { line_number == i + 1 }
 
-  line_numbers = List.filled_by(patch.operations.size, i => i + 1)
+  line_numbers = List.filled_by(patch.heading_size() + patch.operations.size, i => i + 1)
   Script { patch, line_numbers }
 }
 
@@ -47,11 +54,12 @@ pub fn Script.build(self, old_file: [u8]) -> List<[u8]> {
   // It names the first such copy, and the old file's true size.
   claim if fails Refusal { line_number, problem } {
     @patch.operations.find_where(operation => reads_past(operation, old_file.size)) is some(first)
-      and line_number == @line_numbers[first]
+      and line_number == @line_numbers[@patch.heading_size() + first]
       and problem == :past_end(old_file.size)
   }
 
   @patch.build(old_file) catch past_end {
-    fail Refusal { line_number: @line_numbers[past_end.index], problem: :past_end(old_file.size) }
+    line_number = @line_numbers[@patch.heading_size() + past_end.index]
+    fail Refusal { line_number, problem: :past_end(old_file.size) }
   }
 }

@@ -1,15 +1,17 @@
 // Reads a script that a person may have edited. The claims hold it to the rules in grammar.stet.
 import codec
-import ./grammar { meaning_of, meanings, numbered_meanings }
-import ./patch { Operation, Patch }
+import ./grammar { meaning_of, meanings, numbered_meanings, patch_meanings }
+import ./patch { Digest, Fingerprint, Operation, Patch }
 import ./script { Problem, Refusal, Script }
 
 const line_breaks = ascii_set("\r\n")
 
+type Statement = tie(Fingerprint) | operation(Operation)
+
 pub fn read(text: [u8]) -> Script {
   // The script has what each line means, in order and with that line's number, and nothing else.
   claim if succeeds {
-    entries(result.patch.operations, result.line_numbers) == numbered_meanings(meanings(text))
+    entries(result.patch, result.line_numbers) == numbered_meanings(meanings(text))
   }
 
   // It's refused only if a line is invalid, and the refusal names the first.
@@ -18,23 +20,28 @@ pub fn read(text: [u8]) -> Script {
     meanings(text).find(:invalid) == some(line_number - 1)
   }
 
-  var operations = List<Operation>(), line_numbers = List<Int>()
+  var patch = Patch { operations: [] }, line_numbers = List<Int>()
 
   // Some editors add a byte-order mark.
   lines = split_lines(text.strip_prefix("\u{feff}") else text)
   for index, line in lines {
-    invariant line_numbers.size == operations.size
-    invariant entries(operations, line_numbers) == numbered_meanings(meanings(text)[..index])
+    invariant line_numbers.size == patch.heading_size() + patch.operations.size
+    invariant entries(patch, line_numbers) == numbered_meanings(meanings(text)[..index])
     invariant not meanings(text)[..index].has(:invalid)
 
-    found = read_line(line) catch problem { fail Refusal { line_number: index + 1, problem } }
-    if found is some(operation) {
-      operations.push(operation)
-      line_numbers.push(index + 1)
+    line_number = index + 1
+    found = read_line(line) catch problem { fail Refusal { line_number, problem } }
+    match take found {
+      none => continue
+      some(:tie(tie)) if line_numbers.is_empty() => patch.tie = tie
+      some(:tie(_)) => fail Refusal { line_number, problem: :misplaced_tie }
+      some(:operation(operation)) => patch.operations.push(operation)
     }
+
+    line_numbers.push(line_number)
   }
 
-  Script { patch: Patch { operations }, line_numbers }
+  Script { patch, line_numbers }
 }
 
 // The library's `lines` doesn't end a line at a bare CR, so a comment would swallow what follows.
@@ -54,22 +61,34 @@ fn split_lines(text: [u8]) -> List<[u8]> {
 }
 
 // Returns none if the line is blank or has only a comment.
-fn read_line(line: [u8]) -> Operation? {
+fn read_line(line: [u8]) -> Statement? {
   claim grammar.line_meaning(line)
     == if fails {
       :invalid
-    } else if result is some(operation) {
-      meaning_of(operation)
     } else {
-      :blank
+      match result {
+        none => :blank
+        some(:tie(tie)) => :tie(tie.size, tie.digest)
+        some(:operation(operation)) => meaning_of(operation)
+      }
     }
 
   words = line.cut('#').0.words().list()
   name = try words.first()
-  if name == "insert".bytes { return :insert(read_hex(words[1..])) }
+  if name == "insert".bytes { return :operation(:insert(read_hex(words[1..]))) }
+  if name == "old".bytes {
+    return :tie(read_tie(words[1..]) else fail Problem.not_size_and_hash)
+  }
+
   if name != "copy".bytes { fail Problem.unknown_operation }
   [_, start, length] = words else fail Problem.not_start_and_length
-  :copy(read_number(start), read_number(length))
+  :operation(:copy(read_number(start), read_number(length)))
+}
+
+fn read_tie(words: [[u8]]) -> Fingerprint? {
+  [size_word, hash] = words else return none
+  size = read_number(size_word) catch _ { return none }
+  Fingerprint { size, digest: try Digest.of(try codec.from_hex(hash)) }
 }
 
 fn read_number(word: [u8]) -> Size {
@@ -96,8 +115,8 @@ fn read_hex(words: [[u8]]) -> List<u8> {
   bytes
 }
 
-pub spec fn entries(operations: [Operation], line_numbers: [Int]) -> [(Int, grammar.Meaning)] {
-  require line_numbers.size == operations.size
+pub spec fn entries(patch: Patch, line_numbers: [Int]) -> [(Int, grammar.Meaning)] {
+  require line_numbers.size == patch_meanings(patch).size
 
-  range_list(0, operations.size).map(i => (line_numbers[i], meaning_of(operations[i])))
+  range_list(0, line_numbers.size).map(i => (line_numbers[i], patch_meanings(patch)[i]))
 }

@@ -42,3 +42,28 @@ test "a number that's too large is refused, and never wraps" {
   expect problem_in("copy {each("72057594037927937", "18446744073709551616")} 0") == :bad_number
   expect problem_in("copy 0 0xffffffffffffffff") == :bad_number
 }
+
+const hash = "ab".repeat(32)
+
+test "an old line may follow blanks and comments, and its numbers are as free as a copy's" {
+  tie = Fingerprint { size: 15, digest: List.filled(32, u8(0xab)) }
+  typed = "old  {each("15", "015", "0xF")}\t{each(hash, "aB".repeat(32))} # offset 9"
+  expect read("# a note\n\n{typed}\ncopy 1 2")
+    == Script { patch: Patch { tie, operations: [:copy(1, 2)] }, line_numbers: [3, 4] }
+  expect read(typed).patch == Patch { tie, operations: [] }
+}
+
+test "an old line takes just a size and 64 hex digits" {
+  bad_hash =
+    each("", hash[1..], hash[2..], "{hash}ab", "0x{hash[2..]}", "ab {hash[2..]}", "{hash} 1")
+  expect problem_in("old 15 {bad_hash}") == :not_size_and_hash
+  expect problem_in("old {each("", "-1", "f", "72057594037927937")} {hash}") == :not_size_and_hash
+}
+
+test "an old line is invalid after another, or after an operation" {
+  first = each("old 15 {hash}", "copy 0 0", "insert")
+  expect read("{first}\n# a note\nold 15 {hash}\npaste") fails Refusal {
+    line_number: 3,
+    problem: :misplaced_tie,
+  }
+}

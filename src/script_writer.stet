@@ -1,6 +1,7 @@
-// Writes a patch as a script. Operation N is on line N, so there's no heading.
+// Writes a patch as a script. Its `old` line is first, if it's tied, and each operation has the
+// next line, as `Script.of` expects.
 import codec
-import ./patch { Operation, Patch }
+import ./patch { Fingerprint, Operation, Patch }
 
 part proofs/script_writer
 
@@ -12,6 +13,8 @@ pub const help = """
 
   # copy START LENGTH   copies bytes from the old file. Write 16 or 0x10.
   # insert 0a ff ...    inserts bytes, given in hex.
+  # old SIZE SHA256     ties the patch to the old file that has this size and hash, so that any
+  #                     other is refused. It goes before the operations. Delete it to untie.
   #
   # Text after a # is ignored, and the offsets are worked out again when you save.
   # To cancel, delete everything, including these comments.
@@ -32,22 +35,19 @@ pub fn for_editor(patch: Patch) -> Text {
 pub fn for_printing(patch: Patch) -> Text {
   claim result == printed_text(patch)
 
-  if patch.operations.is_empty() { empty_note } else { write(patch) }
+  if patch.operations.is_empty() { write(patch) + empty_note } else { write(patch) }
 }
 
 pub fn write(patch: Patch) -> Text {
   claim result == script_text(patch)
 
-  write_operations(patch.operations)
-}
-
-fn write_operations(operations: [Operation]) -> Text {
-  claim result == operations_text(operations)
+  operations = patch.operations
 
   // An i128 holds the total of any list of lengths, so no patch is too large to show.
-  var script = "", offset: i128 = 0
+  var script = heading(patch.tie), offset: i128 = 0
   for i, operation in operations {
-    invariant script == operations_text(operations[..i]) and offset == total_length(operations[..i])
+    invariant script == heading_text(patch.tie) + operations_text(operations[..i])
+    invariant offset == total_length(operations[..i])
 
     text = statement(operation)
     padding = " ".repeat(statement_width - text.size)
@@ -56,6 +56,13 @@ fn write_operations(operations: [Operation]) -> Text {
   }
 
   script
+}
+
+fn heading(tie: Fingerprint?) -> Text {
+  claim result == heading_text(tie)
+
+  recorded = tie else return ""
+  "old {recorded.size} {codec.hex(recorded.digest)}\n"
 }
 
 fn statement(operation: Operation) -> Text {
@@ -75,14 +82,15 @@ fn statement(operation: Operation) -> Text {
   }
 }
 
-// Line i is operation i, and its comment is the sum of the lengths of the operations before it.
-pub proof fn offsets_add_up(operations: [Operation]) {
-  claim write_operations(operations).bytes.parts('\n').size == operations.size + 1
-  claim every i in 0..operations.size {
-    write_operations(operations).bytes.parts('\n')[i].cut('#').1
-      == some(" offset ".bytes + signed_decimal(total_length(operations[..i])))
+// Each operation's comment is the sum of the lengths of the operations before it.
+pub proof fn offsets_add_up(patch: Patch) {
+  claim write(patch).bytes.parts('\n').size == patch.heading_size() + patch.operations.size + 1
+  claim every i in 0..patch.operations.size {
+    write(patch).bytes.parts('\n')[patch.heading_size() + i].cut('#').1
+      == some(" offset ".bytes + signed_decimal(total_length(patch.operations[..i])))
   }
 
+  spec operations = patch.operations
   script_has_lines(operations)
   prove every i in 0..operations.size {
     line_text(operations[i], total_length(operations[..i])).cut('#').1
@@ -111,10 +119,24 @@ spec fn length_of(operation: Operation) -> Int {
 }
 
 pub spec fn printed_text(patch: Patch) -> [u8] {
-  if patch.operations.size == 0 { empty_note.bytes } else { script_text(patch) }
+  if patch.operations.size == 0 {
+    script_text(patch) + empty_note.bytes
+  } else {
+    script_text(patch)
+  }
 }
 
-pub spec fn script_text(patch: Patch) -> [u8] { operations_text(patch.operations) }
+pub spec fn script_text(patch: Patch) -> [u8] {
+  heading_text(patch.tie) + operations_text(patch.operations)
+}
+
+pub spec fn heading_text(tie: Fingerprint?) -> [u8] {
+  if tie is some(recorded) { tie_text(recorded) + ['\n'] } else { [] }
+}
+
+pub spec fn tie_text(tie: Fingerprint) -> [u8] {
+  "old ".bytes + signed_decimal(tie.size) + [' '] + codec.hex_of(tie.digest).bytes
+}
 
 pub spec fn operations_text(operations: [Operation]) -> [u8] {
   last = operations.last() else return []

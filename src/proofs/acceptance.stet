@@ -3,8 +3,7 @@ part of acceptance
 
 // The first operation that reads past the end is on the first line that does.
 proof fn first_copy_has_first_line(script: Script, lines: [Meaning], old_size: Int) {
-  require script_reader.entries(script.patch.operations, script.line_numbers)
-    == numbered_meanings(lines)
+  require script_reader.entries(script.patch, script.line_numbers) == numbered_meanings(lines)
   claim match script.patch.operations.find_where(
     operation => patch.reads_past(operation, old_size)
   ) {

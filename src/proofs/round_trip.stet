@@ -183,7 +183,7 @@ proof fn accepted_with_notes(text: Text, patch: Patch, notes: [u8], old_file: Li
   spec back = read(text)
   prove back.patch.operations.size == operations.size
   prove every i in 0..operations.size {
-    entries(back.patch.operations, back.line_numbers)[i] == (i + 1, meaning_of(operations[i]))
+    entries(back.patch, back.line_numbers)[i] == (i + 1, meaning_of(operations[i]))
       and back.patch.operations[i] == operations[i]
       and back.line_numbers[i] == i + 1
   }
