@@ -18,12 +18,13 @@ pub fn accept(text: [u8], old_file: List<u8>?) -> Script {
   claim (fails Blank) == is_blank(text)
   claim if fails Refusal { line_number, problem } {
     refused_line(text, old_file) == some(line_number)
-      and (meanings(text).has(:invalid) or problem is :past_end(_))
+      and (meanings(text).has(:invalid) or problem is :wrong_old_file(_) | :past_end(_))
   }
 
   claim if succeeds { result == script_reader.read(text) }
   claim if succeeds and old_file is some(bytes) {
-    every operation in result.patch.operations { not patch.reads_past(operation, bytes.size) }
+    not patch.is_tied_to_another(result.patch, bytes)
+      and every operation in result.patch.operations { not patch.reads_past(operation, bytes.size) }
   }
 
   // Nobody empties a patch by accident: that takes a script with a comment or an `old` line.

@@ -30,3 +30,19 @@ test "what a crashed editor leaves is never an empty patch" {
   expect accept("\0\0\0\0", none) fails Refusal { line_number: 1, .. }
   expect accept([0xff, 0xfe], none) fails Refusal { line_number: 1, .. }
 }
+
+// The digest is from sha256sum.
+const abc_line = "old 3 ba7816bf8f01cfea414140de5dae2223b00361a396177a9cb410ff61f20015ad"
+
+test "an invalid line is reported first, then a wrong old file, then a copy past the end" {
+  text = "# a note\n{abc_line}\ncopy 0 4\n"
+  expect accept(text + "paste", copy "ab".bytes) fails Refusal { line_number: 4, .. }
+  expect accept(text, copy "ab".bytes) fails Refusal { line_number: 2, problem: :wrong_old_file(_) }
+  expect accept(text, copy "abc".bytes) fails Refusal { line_number: 3, problem: :past_end(3) }
+}
+
+test "a wrong old file is described as an old line would have it" {
+  expect refusal_of(abc_line, "a".repeat(1000))
+    == "line 1: wrong old file: its size is 1000, "
+      + "and its SHA-256 is 41edece42d63e8d9bf515a9ba6932e1c20cbc9f5a5d134645adb5db1b9737ea3"
+}

@@ -1,5 +1,6 @@
 // What a script means. This is only for claims, and shares no code with script_reader.
 import codec
+import sha256
 import ./patch { Operation, Patch }
 
 pub spec type Meaning =
@@ -49,13 +50,18 @@ pub spec fn numbered_meanings(lines: [Meaning]) -> [(Int, Meaning)] {
   if last is :blank { before } else { before + [(lines.size, last)] }
 }
 
-// The line that a script is refused for, if any. An invalid line comes before a copy that reads
-// past the end, and copies aren't checked if there's no old file.
+// The line that a script is refused for, if any. An invalid line comes first, then a wrong old
+// file, and then a copy that reads past the end. Copies aren't checked if there's no old file.
 pub spec fn refused_line(text: [u8], old_file: List<u8>?) -> Int? {
   if meanings(text).find(:invalid) is some(index) { return index + 1 }
   bytes = old_file else return none
+  if meanings(text).find_where(line => names_another(line, bytes)) is some(tie) { return tie + 1 }
   index = meanings(text).find_where(meaning => ends_beyond(meaning, bytes.size)) else return none
   index + 1
+}
+
+pub spec fn names_another(meaning: Meaning, old_file: [u8]) -> Bool {
+  meaning is :tie(size, digest) and (size != old_file.size or digest != sha256.sha256_of(old_file))
 }
 
 pub spec fn ends_beyond(meaning: Meaning, old_size: Int) -> Bool {

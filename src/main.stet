@@ -12,6 +12,7 @@ import ./acceptance { Blank, accept }
 import ./editor { Draft }
 import ./grammar
 import ./messages { say }
+import ./patch
 import ./patch_file
 import ./script { Refusal, Script }
 import ./script_writer
@@ -325,6 +326,12 @@ fn build(patch_path: Path, old_path: Path, out: Path) {
       and is_script_of(patch_path, shown)
       and is_read_from(old_path, copy old_file)
       and pieces == shown.patch.build(old_file)
+  }
+
+  // Nothing is saved from an old file with another size or SHA-256 than the patch records.
+  claim before save_pieces(_, _) {
+    last Script.build(shown, old_file) returned _
+      and not patch.is_tied_to_another(shown.patch, old_file)
   }
 
   claim after Script.build returned _ { save_pieces called }

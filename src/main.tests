@@ -4,7 +4,7 @@ import server/scenarios {
   main_host, becomes_true, start_command, CommandResult, check_all_or_nothing, read_file,
   read_file_bytes, run_command, write_file,
 }
-import ./patch { Operation, Patch }
+import ./patch { Fingerprint, Operation, Patch }
 
 const operations: List<Operation> = [:copy(0, 6), :insert(['n', 'e', 'w']), :copy(9, 6)]
 
@@ -504,4 +504,67 @@ test "whatever fails, edit leaves the earlier patch or the whole new one" with s
       check_all_or_nothing("edit p", reads: ["show p"])
     },
   )
+}
+
+// These digests are from sha256sum.
+const old_hash = "eb5ed4014133e0bcaf1e8ac109840e68234c2bafbe1180ce1cc3e30cd59c68ec"
+const short_hash = "46a7f5b8a08aa72a42e873a05b295fb8c3b05b960342b4ed8e2aef4c119750ab"
+const old_line = "old 15 {old_hash}\n"
+
+fn tied(listed: [Operation]) -> List<u8> {
+  patch_file.encode(Patch { tie: Fingerprint.of("hello old world"), operations: copy listed })
+}
+
+fn short_is_wrong(line_number: Int) -> Text {
+  "handpatch: line {line_number}: wrong old file: its size is 14, and its SHA-256 is {short_hash}\n"
+}
+
+test "a tied patch is shown, built and left unedited with its own old file" with scenarios {
+  with_tool(() => {
+    write_file("p", tied(operations))
+    expect run_command("show p --old old")
+      == CommandResult { stdout: old_line + shown, stderr: checked }
+    expect run_command("edit p --old old").stderr == "handpatch: nothing was changed\n" + checked
+    expect read_file("seen/1") == old_line + shown + script_writer.help
+    expect run_command("build p --old old --out new") == CommandResult { stderr: checked }
+    expect read_file("new") == "hello new world"
+  })
+}
+
+test "every command refuses a wrong old file, and saves nothing" with scenarios {
+  with_tool(() => {
+    write_file("p", tied(operations))
+    write_file("script", "# for 1.0\n{old_line}copy 9 6\n")
+    expect run_command("show p --old short")
+      == CommandResult { exit_code: 1, stdout: old_line + shown, stderr: short_is_wrong(1) }
+    expect run_command("build p --old short --out new")
+      == CommandResult { exit_code: 1, stderr: short_is_wrong(1) }
+    expect run_command("compile script --old short --out new")
+      == CommandResult { exit_code: 1, stderr: short_is_wrong(2) }
+
+    edited = run_command("edit p --old short")
+    expect edited.exit_code == 1 and edited.stderr.starts_with(short_is_wrong(1))
+    expect drafts() == [old_line + shown + script_writer.help]
+    expect read_file("new") is none and read_file_bytes("p") == tied(operations)
+  })
+}
+
+test "after a wrong old file, another try can retie the patch" with scenarios {
+  with_tool(() => {
+    write_file("p", tied(operations))
+    write_file("saves/2", "old 14 {short_hash}\ncopy 9 5\n")
+    expect run_command("edit p --old short", input: "y\n").exit_code == 0 and drafts().is_empty()
+    expect run_command("build p --old old --out new").exit_code == 1
+    expect run_command("build p --old short --out new").exit_code == 0
+    expect read_file("new") == " worl"
+  })
+}
+
+test "typing the old line ties a patch, and deleting it unties it" with scenarios {
+  with_tool(() => {
+    write_file("saves/1", old_line + shown)
+    expect run_command("edit p").exit_code == 0 and read_file_bytes("p") == tied(operations)
+    write_file("saves/2", shown)
+    expect run_command("edit p --old old").exit_code == 0 and is_unchanged()
+  })
 }

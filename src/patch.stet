@@ -1,4 +1,5 @@
 // A patch is a list of operations. Each adds some bytes to the end of the new file.
+import sha256
 
 pub data Patch { tie: Fingerprint? = none, operations: List<Operation> }
 
@@ -14,6 +15,15 @@ pub type Operation =
 
 // The operation at this index copies from beyond the end of the old file.
 pub data PastEnd { index: Size }
+
+// The patch is tied to another old file than the one that it was given.
+pub data WrongOldFile { given: Fingerprint }
+
+pub fn Fingerprint.of(file: [u8]) -> Fingerprint {
+  claim describes(result, file)
+
+  Fingerprint { size: file.size, digest: copy sha256.sha256(file)[..] }
+}
 
 // Returns how many lines come before the operations in this patch's script.
 pub fn Patch.heading_size(self) -> Size {
@@ -43,11 +53,20 @@ pub fn Patch.build(self, old_file: [u8]) -> List<[u8]> {
       and every i, operation in @operations { yields(operation, old_file, result[i]) }
   }
 
-  // It fails only for a copy that reads past the end, and names the first.
+  // A tied patch never builds from another old file, and that's found before any copy is tried.
+  claim (fails WrongOldFile) == is_tied_to_another(self, old_file)
+  claim if fails WrongOldFile { given } { describes(given, old_file) }
+
+  // Otherwise it fails only for a copy that reads past the end, and names the first.
   claim if fails PastEnd { index } {
     index < @operations.size
       and reads_past(@operations[index], old_file.size)
       and every i in 0..index { not reads_past(@operations[i], old_file.size) }
+  }
+
+  if @tie is some(tie) {
+    given = Fingerprint.of(old_file)
+    if given != tie { fail WrongOldFile { given } }
   }
 
   var pieces = List<[u8]>()
@@ -61,6 +80,14 @@ pub fn Patch.build(self, old_file: [u8]) -> List<[u8]> {
   }
 
   pieces
+}
+
+pub spec fn describes(fingerprint: Fingerprint, file: [u8]) -> Bool {
+  fingerprint.size == file.size and fingerprint.digest == sha256.sha256_of(file)
+}
+
+pub spec fn is_tied_to_another(patch: Patch, old_file: [u8]) -> Bool {
+  patch.tie is some(tie) and not describes(tie, old_file)
 }
 
 pub spec fn reads_past(operation: Operation, old_size: Int) -> Bool {

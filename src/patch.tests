@@ -17,3 +17,12 @@ test "a copy may reach the end of the old file, but not pass it" {
   expect built([:copy(0, 1)], "") fails PastEnd { index: 0 }
   expect built([:copy(1 << 56, 1 << 56)], "abc") fails PastEnd { index: 0 }
 }
+
+test "a tied patch builds only from the file with both its size and its hash" {
+  tie = Fingerprint.of("abc")
+  operations: List<Operation> = [:copy(0, 3)]
+  expect Patch { tie, operations }.build("abc") == ["abc".bytes]
+  expect Patch { tie, operations }.build(each("abd", "abcd", "ab", "")) fails WrongOldFile
+  expect Patch { tie: Fingerprint { ..tie, size: 4 }, operations }.build("abc") fails WrongOldFile
+  expect Patch { tie, operations: [] }.build("abd") fails WrongOldFile
+}

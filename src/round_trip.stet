@@ -4,7 +4,7 @@ import ./acceptance { accept }
 import ./grammar {
   is_blank, Meaning, line_meaning, lines_of, meaning_of, meanings, numbered_meanings,
 }
-import ./patch { Operation, Patch, reads_past }
+import ./patch { Operation, Patch, is_tied_to_another, reads_past }
 import ./patch_file
 import ./script { Script }
 import ./script_reader { entries, read }
@@ -31,10 +31,11 @@ pub proof fn script_reads_back(patch: Patch) {
 }
 
 // The same goes for the text that the editor opens, with its help, and the text that's printed.
-// Neither is blank, so each is accepted unless one of the patch's own copies reads past the end.
+// Neither is blank, so each is accepted unless the patch itself doesn't suit the old file.
 pub proof fn unedited_script_is_accepted(patch: Patch, old_file: List<u8>?) {
   require if old_file is some(bytes) {
-    every operation in patch.operations { not reads_past(operation, bytes.size) }
+    not is_tied_to_another(patch, bytes)
+      and every operation in patch.operations { not reads_past(operation, bytes.size) }
   }
 
   claim accept(for_editor(patch), old_file) == Script.of(patch)

@@ -1,6 +1,9 @@
 // A script is a patch whose tie and operations are on numbered lines, so that a refusal can name
 // one.
-import ./patch { Patch, reads_past }
+import codec
+import ./patch {
+  Fingerprint, PastEnd, Patch, WrongOldFile, describes, is_tied_to_another, reads_past,
+}
 
 // If the patch is tied, the first number is that of its `old` line.
 pub data Script { patch: Patch, line_numbers: List<Int> }
@@ -15,6 +18,7 @@ pub type Problem =
   | bad_hex
   | not_size_and_hash
   | misplaced_tie
+  | wrong_old_file(Fingerprint)
   | past_end(old_size: Size)
 
 pub fn Refusal.message(self) -> Text {
@@ -32,6 +36,9 @@ fn Problem.message(self) -> Text {
     :not_size_and_hash =>
       "an old line takes a size from 0 to 2^56, and then a SHA-256 of 64 hex digits"
     :misplaced_tie => "there can be just one old line, and it comes before the operations"
+    // The size has no commas, so that it can be typed into the `old` line.
+    :wrong_old_file(given) =>
+      "wrong old file: its size is {given.size}, and its SHA-256 is {codec.hex(given.digest)}"
     :past_end(old_size) =>
       "the copy reads past the end of the old file, which has {old_size.with_noun("byte", "bytes")}"
   }
@@ -49,17 +56,43 @@ pub fn Script.of(take patch: Patch) -> Script {
 // Returns the pieces of the new file, as `Patch.build` does.
 pub fn Script.build(self, old_file: [u8]) -> List<[u8]> {
   claim if succeeds { result == @patch.build(old_file) }
-  claim fails == any operation in @patch.operations { reads_past(operation, old_file.size) }
+  claim fails
+    == (is_tied_to_another(@patch, old_file)
+      or any operation in @patch.operations { reads_past(operation, old_file.size) })
 
-  // It names the first such copy, and the old file's true size.
-  claim if fails Refusal { line_number, problem } {
-    @patch.operations.find_where(operation => reads_past(operation, old_file.size)) is some(first)
-      and line_number == @line_numbers[@patch.heading_size() + first]
-      and problem == :past_end(old_file.size)
+  // It names the `old` line, and describes the wrong file. Or else it names the first such copy.
+  claim if fails Refusal(refusal) {
+    if is_tied_to_another(@patch, old_file) {
+      refusal.line_number == @line_numbers[0]
+        and refusal.problem is :wrong_old_file(given)
+        and describes(given, old_file)
+    } else {
+      names_first_copy_past(self, old_file.size, refusal)
+    }
   }
 
-  @patch.build(old_file) catch past_end {
-    line_number = @line_numbers[@patch.heading_size() + past_end.index]
-    fail Refusal { line_number, problem: :past_end(old_file.size) }
+  @patch.build(old_file) catch e {
+    fail match e {
+      WrongOldFile { given } => Refusal {
+        line_number: @line_numbers[0],
+        problem: :wrong_old_file(given),
+      }
+      PastEnd { index } => @past_end(index, old_file.size)
+    }
   }
+}
+
+fn Script.past_end(self, index: Size, old_size: Size) -> Refusal {
+  require index < @patch.operations.size
+
+  Refusal {
+    line_number: @line_numbers[@patch.heading_size() + index],
+    problem: :past_end(old_size),
+  }
+}
+
+spec fn names_first_copy_past(script: Script, old_size: Size, refusal: Refusal) -> Bool {
+  script.patch.operations.find_where(operation => reads_past(operation, old_size)) is some(first)
+    and refusal.line_number == script.line_numbers[script.patch.heading_size() + first]
+    and refusal.problem == :past_end(old_size)
 }

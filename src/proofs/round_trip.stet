@@ -166,7 +166,8 @@ proof fn accepted_with_notes(text: Text, patch: Patch, notes: [u8], old_file: Li
   require text.bytes == script_text(patch) + notes, is_notes(notes)
   require patch.operations.size > 0 or notes.has('#')
   require if old_file is some(bytes) {
-    every operation in patch.operations { not reads_past(operation, bytes.size) }
+    not is_tied_to_another(patch, bytes)
+      and every operation in patch.operations { not reads_past(operation, bytes.size) }
   }
 
   claim accept(text, old_file) == Script.of(patch)
