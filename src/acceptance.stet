@@ -12,7 +12,7 @@ part proofs/acceptance
 // it fails, and what's left when an editor crashes or the user gives up.
 pub data Blank {}
 
-// Reads a script, and checks it against the old file if there is one.
+// Reads a script, and checks it against the old file if there is one, or else its recorded size.
 pub fn accept(text: [u8], old_file: List<u8>?) -> Script {
   claim succeeds == (not is_blank(text) and refused_line(text, old_file) is none)
   claim (fails Blank) == is_blank(text)
@@ -27,6 +27,8 @@ pub fn accept(text: [u8], old_file: List<u8>?) -> Script {
       and every operation in result.patch.operations { not patch.reads_past(operation, bytes.size) }
   }
 
+  claim if succeeds { not patch.reads_past_recorded_size(result.patch) }
+
   // Nobody empties a patch by accident: that takes a script with a comment or an `old` line.
   claim if succeeds {
     result.patch.operations.size > 0 or result.patch.tie is not none or text.has('#')
@@ -38,6 +40,8 @@ pub fn accept(text: [u8], old_file: List<u8>?) -> Script {
   if old_file is some(bytes) {
     proof first_copy_has_first_line(accepted, meanings(text), bytes.size)
     _ = accepted.build(bytes)
+  } else {
+    accepted.check_recorded_size()
   }
 
   accepted

@@ -46,3 +46,11 @@ test "a wrong old file is described as an old line would have it" {
     == "line 1: wrong old file: its size is 1000, "
       + "and its SHA-256 is 41edece42d63e8d9bf515a9ba6932e1c20cbc9f5a5d134645adb5db1b9737ea3"
 }
+
+test "with no old file, a copy may end at the recorded size, but not pass it" {
+  expect accept("{abc_line}\ncopy 0 3\ncopy 3 0", none).line_numbers == [1, 2, 3]
+  expect accept(
+    "{abc_line}\ninsert ff\n\ncopy {each("4 0", "1 3")}\ncopy 9 9",
+    none,
+  ) fails Refusal { line_number: 4, problem: :past_end(3) }
+}

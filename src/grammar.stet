@@ -51,13 +51,27 @@ pub spec fn numbered_meanings(lines: [Meaning]) -> [(Int, Meaning)] {
 }
 
 // The line that a script is refused for, if any. An invalid line comes first, then a wrong old
-// file, and then a copy that reads past the end. Copies aren't checked if there's no old file.
+// file, and then a copy that reads past the end. With no old file, any recorded size stands in.
 pub spec fn refused_line(text: [u8], old_file: List<u8>?) -> Int? {
   if meanings(text).find(:invalid) is some(index) { return index + 1 }
-  bytes = old_file else return none
-  if meanings(text).find_where(line => names_another(line, bytes)) is some(tie) { return tie + 1 }
-  index = meanings(text).find_where(meaning => ends_beyond(meaning, bytes.size)) else return none
+  if old_file is some(bytes)
+      and meanings(text).find_where(line => names_another(line, bytes)) is some(index) {
+    return index + 1
+  }
+
+  old_size = (if old_file is some(bytes) {
+    some(bytes.size)
+  } else {
+    recorded_size(meanings(text))
+  }) else return none
+
+  index = meanings(text).find_where(meaning => ends_beyond(meaning, old_size)) else return none
   index + 1
+}
+
+pub spec fn recorded_size(lines: [Meaning]) -> Int? {
+  index = lines.find_where(line => line is :tie(_, _)) else return none
+  if lines[index] is :tie(size, _) { size } else { none }
 }
 
 pub spec fn names_another(meaning: Meaning, old_file: [u8]) -> Bool {

@@ -57,6 +57,7 @@ fn main() -> u8 {
   claim if run called { (result == 0) == (run returned _) }
   claim after accept failed Refusal(refusal) { say(refusal.message()) called }
   claim after Script.build failed refusal { say(refusal.message()) called }
+  claim after Script.check_recorded_size failed refusal { say(refusal.message()) called }
 
   command = cli.read<Command>("handpatch") catch e { return cli.report(e) }
   run(command) catch e {
@@ -121,14 +122,19 @@ fn show(patch_path: Path, old_path: Path?) {
     is_script_of(patch_path, shown) and is_read_from(old_path, copy old_file)
   }
 
+  claim before Script.check_recorded_size(shown) { is_script_of(patch_path, shown) }
   claim if succeeds { print_script.calls.size == 1 and print_script never failed }
   claim if succeeds and old_path is not none { Script.build returned _ }
+  claim if succeeds and old_path is none { Script.check_recorded_size returned _ }
   claim never uses Stdout except [print_script]
   claim never uses files except [files.read]
 
   shown = Script.of(patch_file.decode(io.read(patch_path)))
   print_script(shown)
-  if old_path is some(path) { say(summary(shown.build(io.read(path)))) }
+  match old_path {
+    some(path) => say(summary(shown.build(io.read(path))))
+    none => shown.check_recorded_size()
+  }
 }
 
 fn edit_patch(patch_path: Path, old_path: Path?) {
@@ -416,8 +422,12 @@ fn print_script(shown: Script) {
 }
 
 fn outcome(accepted: Script, old_file: List<u8>?) -> Text {
-  bytes = old_file else return "the copies weren't checked, as there's no --old file"
-  summary(accepted.build(bytes))
+  if old_file is some(bytes) { return summary(accepted.build(bytes)) }
+  if accepted.patch.tie is none {
+    return "the copies weren't checked, as there's no --old file"
+  }
+
+  "the copies were checked against the recorded size, as there's no --old file"
 }
 
 // Describes the new file, so that the user can compare it with the one that they expect.

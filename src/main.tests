@@ -568,3 +568,40 @@ test "typing the old line ties a patch, and deleting it unties it" with scenario
     expect run_command("edit p --old old").exit_code == 0 and is_unchanged()
   })
 }
+
+const checked_by_size =
+  "handpatch: the copies were checked against the recorded size, as there's no --old file\n"
+
+test "saving a tied patch with no old file says what was checked" with scenarios {
+  with_tool(() => {
+    typed = "# for 1.0\n\nold  0xf {old_hash.upper_ascii()} # offset 9\n"
+      + "copy 0 6 # offset 70\ninsert 6e6577\ncopy 9 6\n"
+    expect run_command("compile - --out p", input: typed)
+      == CommandResult { stdout: old_line + shown, stderr: checked_by_size }
+    expect run_command("show p") == CommandResult { stdout: old_line + shown }
+
+    write_file("saves/1", old_line)
+    expect run_command("edit p") == CommandResult {
+      stdout: old_line + "# no operations\n",
+      stderr: "handpatch: the patch is saved\n" + checked_by_size,
+    }
+  })
+}
+
+test "with no old file, every command refuses a copy past the recorded size" with scenarios {
+  with_tool(() => {
+    message = "the copy reads past the end of the old file, which has 15 bytes\n"
+    expect run_command("compile - --out q", input: old_line + "copy 0 15\n# widened\ncopy 9 7\n")
+      == CommandResult { exit_code: 1, stderr: "handpatch: line 4: {message}" }
+    expect read_file("q") is none
+
+    write_file("p", tied([:copy(9, 7)]))
+    script = old_line + "copy 9 7                        # offset 0\n"
+    expect run_command("show p")
+      == CommandResult { exit_code: 1, stdout: script, stderr: "handpatch: line 2: {message}" }
+
+    edited = run_command("edit p")
+    expect edited.exit_code == 1 and edited.stderr.starts_with("handpatch: line 2: {message}")
+    expect drafts() == [script + script_writer.help]
+  })
+}

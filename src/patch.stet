@@ -94,6 +94,10 @@ pub spec fn reads_past(operation: Operation, old_size: Int) -> Bool {
   operation is :copy(start, length) and start + length > old_size
 }
 
+pub spec fn reads_past_recorded_size(patch: Patch) -> Bool {
+  patch.tie is some(tie) and any operation in patch.operations { reads_past(operation, tie.size) }
+}
+
 // Whether `piece` is exactly what the operation should add to the new file.
 pub spec fn yields(operation: Operation, old_file: [u8], piece: [u8]) -> Bool {
   match operation {

@@ -4,7 +4,7 @@ import ./acceptance { accept }
 import ./grammar {
   is_blank, Meaning, line_meaning, lines_of, meaning_of, meanings, numbered_meanings,
 }
-import ./patch { Operation, Patch, is_tied_to_another, reads_past }
+import ./patch { Operation, Patch, is_tied_to_another, reads_past, reads_past_recorded_size }
 import ./patch_file
 import ./script { Script }
 import ./script_reader { entries, read }
@@ -36,6 +36,8 @@ pub proof fn unedited_script_is_accepted(patch: Patch, old_file: List<u8>?) {
   require if old_file is some(bytes) {
     not is_tied_to_another(patch, bytes)
       and every operation in patch.operations { not reads_past(operation, bytes.size) }
+  } else {
+    not reads_past_recorded_size(patch)
   }
 
   claim accept(for_editor(patch), old_file) == Script.of(patch)

@@ -1,4 +1,5 @@
 import ./patch { Fingerprint }
+import ./script { Refusal }
 
 test "a generated patch comes back from its script" (patch: Patch) {
   file = patch_file.encode(patch)
@@ -10,9 +11,20 @@ test "every byte value comes back" {
   expect read(write(patch)).patch == patch
 }
 
-test "what the editor opens and what's printed are accepted as they are" (patch: Patch) {
+test "what the editor opens and what's printed are accepted, if the copies fit any tie" (
+  patch: Patch,
+) {
   text = each(for_editor(patch), for_printing(patch))
-  expect accept(text, none).patch == patch
+  copies_fit = patch.operations.all(operation => match (operation, patch.tie) {
+    (:copy(start, length), some(tie)) => start + length <= tie.size
+    else => true
+  })
+
+  if copies_fit {
+    expect accept(text, none).patch == patch
+  } else {
+    expect accept(text, none) fails Refusal { problem: :past_end(_), .. }
+  }
 }
 
 table Ending | text: Str {

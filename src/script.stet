@@ -3,6 +3,7 @@
 import codec
 import ./patch {
   Fingerprint, PastEnd, Patch, WrongOldFile, describes, is_tied_to_another, reads_past,
+  reads_past_recorded_size,
 }
 
 // If the patch is tied, the first number is that of its `old` line.
@@ -80,6 +81,18 @@ pub fn Script.build(self, old_file: [u8]) -> List<[u8]> {
       PastEnd { index } => @past_end(index, old_file.size)
     }
   }
+}
+
+// This stands in for `build` when there's no old file. An untied patch can't be checked.
+pub fn Script.check_recorded_size(self) {
+  claim fails == reads_past_recorded_size(@patch)
+  claim if fails Refusal(refusal) {
+    @patch.tie is some(tie) and names_first_copy_past(self, tie.size, refusal)
+  }
+
+  tie = @patch.tie else return
+  index = @patch.operations.find_where(operation => not operation.fits(tie.size)) else return
+  fail @past_end(index, tie.size)
 }
 
 fn Script.past_end(self, index: Size, old_size: Size) -> Refusal {

@@ -168,6 +168,8 @@ proof fn accepted_with_notes(text: Text, patch: Patch, notes: [u8], old_file: Li
   require if old_file is some(bytes) {
     not is_tied_to_another(patch, bytes)
       and every operation in patch.operations { not reads_past(operation, bytes.size) }
+  } else {
+    not reads_past_recorded_size(patch)
   }
 
   claim accept(text, old_file) == Script.of(patch)
