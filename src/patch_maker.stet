@@ -1,0 +1,65 @@
+// Works out a patch from the old file and the new one, by the three rules in README.md.
+import ./patch { Fingerprint, Operation, Patch, describes, reads_past }
+import ./run_finder { Run, RunFinder, is_run, run_at }
+
+const min_run_in_step = 8
+
+pub fn make(old_file: [u8], new_file: [u8]) -> Patch {
+  claim result.tie is some(tie) and describes(tie, old_file)
+  claim gives(result.operations, old_file, new_file)
+
+  finder = RunFinder(old_file)
+
+  // The operations so far give the new file up to `done`, and the bytes from there to `offset` are
+  // waiting to be inserted. `in_step` is where a copy at `offset` would start if it kept in step.
+  var operations = List<Operation>(), done = 0, offset = 0, in_step = 0
+  while offset < new_file.size {
+    invariant 0 <= done <= offset <= new_file.size and 0 <= in_step <= old_file.size + offset
+    invariant gives(operations, old_file, new_file[..done])
+
+    if next_run(finder, in_step, new_file[offset..]) is some(run) {
+      if done < offset { operations.push(:insert(copy new_file[done..offset])) }
+      operations.push(:copy(run.start, run.length))
+      offset += run.length
+      done = offset
+      in_step = run.start + run.length
+    } else {
+      offset += 1
+      in_step += 1
+    }
+  }
+
+  if done < offset { operations.push(:insert(copy new_file[done..offset])) }
+  Patch { tie: Fingerprint.of(old_file), operations }
+}
+
+// Returns what to copy for the start of `wanted`, or none if its first byte is to be inserted.
+fn next_run(finder: RunFinder, in_step: Size, wanted: [u8]) -> Run? {
+  claim if result is some(run) {
+    run.length >= min_run_in_step and is_run(run, finder.old_file, wanted)
+  }
+
+  if in_step < finder.old_file.size {
+    run = run_at(finder.old_file, in_step, wanted)
+    if run.length >= min_run_in_step { return run }
+  }
+
+  finder.longest(wanted)
+}
+
+// A patch that's made from two files is never refused for the old one, and builds exactly the new.
+pub proof fn builds_the_new_file(old_file: [u8], new_file: [u8]) {
+  claim make(old_file, new_file).build(old_file).flat_map(piece => piece) == new_file
+}
+
+spec fn gives(operations: [Operation], old_file: [u8], new_file: [u8]) -> Bool {
+  (every operation in operations { not reads_past(operation, old_file.size) })
+    and operations.flat_map(operation => piece_of(operation, old_file)) == new_file
+}
+
+spec fn piece_of(operation: Operation, old_file: [u8]) -> [u8] {
+  match operation {
+    :copy(start, length) => old_file.slice(start, start + length) else []
+    :insert(bytes) => bytes
+  }
+}
