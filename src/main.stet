@@ -14,15 +14,22 @@ import ./grammar
 import ./messages { say }
 import ./patch
 import ./patch_file
+import ./patch_maker
 import ./script { Refusal, Script }
 import ./script_writer
 
-// Edits a binary patch as a script of copy and insert operations.
+// Makes a binary patch, and edits it as a script of copy and insert operations.
 type Command =
+  | diff(new: cli.File, Diff)  // make a patch from the old file and the new one
   | show(patch: cli.File, Check)  // print a patch as a script
   | edit(patch: cli.File, Check)  // edit a patch in the editor that VISUAL or EDITOR names
   | compile(script: cli.FileOrDash, Compile)  // turn a script into a patch
   | build(patch: cli.File, Build)  // build the new file from a patch and the old file
+
+data Diff {
+  old_file: cli.File,  // the file that the patch copies from, and is tied to
+  out: cli.File,       // where to save the patch
+}
 
 data Check {
   old_file: cli.File?,  // check the patch by building the new file from this one
@@ -39,6 +46,7 @@ data Build {
 }
 
 Command is cli.Cli
+Diff is cli.Cli { old_file as "--old FILE", out as "--out FILE" }
 Check is cli.Cli { old_file as "--old FILE" }
 Compile is cli.Cli { old_file as "--old FILE", out as "--out FILE" }
 Build is cli.Cli { old_file as "--old FILE", out as "--out FILE" }
@@ -46,7 +54,7 @@ Build is cli.Cli { old_file as "--old FILE", out as "--out FILE" }
 type OutputIsInput {}
 
 // A new command has to say here that it writes files or runs the editor, and needs its own claims.
-claim never uses files except [files.read, edit_patch, compile, build]
+claim never uses files except [files.read, diff, edit_patch, compile, build]
 claim never uses programs except [edit_patch]
 
 fn main() -> u8 {
@@ -76,6 +84,13 @@ fn main() -> u8 {
 
 fn run(command: Command) {
   // Each command gets the files that its operand, --old and --out name.
+  claim before diff(new_path, old_path, out) {
+    command is :diff(file, options)
+      and new_path == file.path()
+      and old_path == options.old_file.path()
+      and out == options.out.path()
+  }
+
   claim before show(patch_path, old_path) {
     command is :show(file, options)
       and patch_path == file.path()
@@ -103,16 +118,64 @@ fn run(command: Command) {
   }
 
   claim if succeeds {
-    show returned _ or edit_patch returned _ or compile returned _ or build returned _
+    diff returned _
+      or show returned _
+      or edit_patch returned _
+      or compile returned _
+      or build returned _
   }
 
   match command {
+    :diff(file, options) => diff(file.path(), options.old_file.path(), options.out.path())
     :show(file, options) => show(file.path(), options.old_file?.path())
     :edit(file, options) => edit_patch(file.path(), options.old_file?.path())
     :compile(source, options) =>
       compile(source.path(), options.old_file?.path(), options.out.path())
     :build(file, options) => build(file.path(), options.old_file.path(), options.out.path())
   }
+}
+
+fn diff(new_path: Path, old_path: Path, out: Path) {
+  // What's saved is the patch that was made from those two files, and it never replaces either.
+  claim before patch_maker.make(old_file, new_file) {
+    is_read_from(old_path, copy old_file) and is_read_from(new_path, copy new_file)
+  }
+
+  claim before io.save(path, bytes, is_durable) {
+    path == out
+      and is_durable
+      and last patch_maker.make returned made
+      and bytes == patch_file.file_bytes(made)
+      and is_apart(new_path, out)
+      and is_apart(old_path, out)
+  }
+
+  claim after patch_maker.make returned _ { io.save called }
+  claim if succeeds { io.save returned _ }
+  claim never uses files except [files.read, io.save]
+
+  // The saved patch's script is printed, just when that can't add it to the patch.
+  claim before print_script(shown) {
+    last io.save(_, bytes, _) returned _
+      and bytes == patch_file.file_bytes(shown.patch)
+      and is_apart(stdout_path(), out)
+  }
+
+  claim if succeeds {
+    (print_script.calls.size == 1 and print_script never failed)
+      or io.is_same_file(stdout_path(), out) returned true
+  }
+
+  claim never uses Stdout except [print_script]
+
+  refuse_to_overwrite(new_path, out)
+  refuse_to_overwrite(old_path, out)
+  is_out_stdout = io.is_same_file(stdout_path(), out)
+  old_file = io.read(old_path)
+  made = Script.of(patch_maker.make(old_file, io.read(new_path)))
+  io.save(out, patch_file.encode(made.patch))
+  if not is_out_stdout { print_script(made) }
+  say(summary(made.build(old_file)))
 }
 
 // The script is printed even if the check fails, so that the line that it names can be looked up.

@@ -110,7 +110,7 @@ test "of several copies that read past the end, every command names the first" w
 
 test "no command overwrites its inputs" with scenarios {
   with_tool(() => {
-    expect run_command("{each("build", "compile")} p --old old --out {each("p", "./old")}")
+    expect run_command("{each("build", "compile", "diff")} p --old old --out {each("p", "./old")}")
       == CommandResult { exit_code: 2, stderr: "handpatch: --out would overwrite an input\n" }
   })
 }
@@ -130,7 +130,16 @@ test "a file that's missing or isn't a patch is reported" with scenarios {
 
 test "a wrong command line exits with 2, and changes nothing" with scenarios {
   with_tool(() => {
-    wrong = each("", "mend p", "edit", "edit p --out q", "compile -", "build p --out q")
+    wrong = each(
+      "",
+      "mend p",
+      "edit",
+      "edit p --out q",
+      "compile -",
+      "build p --out q",
+      "diff short --out q",
+      "diff short --old old",
+    )
     refused = run_command(wrong, input: "copy 1 2")
     expect refused.exit_code == 2 and refused.stdout == ""
     expect is_unchanged() and read_file("q") is none
@@ -140,7 +149,7 @@ test "a wrong command line exits with 2, and changes nothing" with scenarios {
 test "an old file that can't be read is never taken for no old file" with scenarios {
   with_tool(() => {
     write_file("saves/1", "copy 1 2")
-    expect run_command("{each("edit p", "compile saves/1 --out p")} --old x")
+    expect run_command("{each("edit p", "compile saves/1 --out p", "diff short --out p")} --old x")
       == CommandResult { exit_code: 2, stderr: "handpatch: \"x\": no such file or folder\n" }
     expect is_unchanged() and read_file("seen/1") is none
   })
@@ -604,4 +613,59 @@ test "with no old file, every command refuses a copy past the recorded size" wit
     expect edited.exit_code == 1 and edited.stderr.starts_with("handpatch: line 2: {message}")
     expect drafts() == [script + script_writer.help]
   })
+}
+
+test "diff saves a patch that builds the new file, and only from the old one" with scenarios {
+  with_tool(() => {
+    write_file("old", "version=1.0.3;port=80;mode=a;log=off\n")
+    write_file("new", "version=2.0.3;por_=80;mod_=a;log=off\n")
+    write_file("other", "version=1.0.3;port=80;mode=a;log=all\n")
+    script = """
+      old 37 c8ec3c23073b28fae7cde7aa700701c4847585dc8dee9234737bf206339dbf1f
+      copy 0 8                        # offset 0
+      insert 32                       # offset 8
+      copy 9 8                        # offset 9
+      insert 5f 3d 38 30 3b 6d 6f 64 5f # offset 17
+      copy 26 11                      # offset 26
+
+      """
+
+    report = "handpatch: the new file has 37 bytes, SHA-256 "
+      + "9ee8af5bab7f6731f5eecca040cfb2eaa6bbc95899d1df46bdd0fe0f48b715ef\n"
+    expect run_command("diff new --old old --out p")
+      == CommandResult { stdout: script, stderr: report }
+
+    refusal = "handpatch: line 1: wrong old file: its size is 37, and its SHA-256 is "
+      + "6eb36714800464ba3f26de9a56a84075b03d4e2f9453e46758753e59487cb442\n"
+    expect run_command("build p --old other --out built")
+      == CommandResult { exit_code: 1, stderr: refusal }
+    expect run_command("show p --old other")
+      == CommandResult { exit_code: 1, stdout: script, stderr: refusal }
+    expect read_file("built") is none
+
+    expect run_command("build p --old old --out built") == CommandResult { stderr: report }
+    expect read_file("built") == read_file("new")
+    expect run_command("compile - --out q", input: script).exit_code == 0
+    expect read_file_bytes("q") == read_file_bytes("p")
+  })
+}
+
+test "diff of an empty new file is an empty patch that's still tied" with scenarios {
+  with_tool(() => {
+    write_file("new", "")
+    expect run_command("diff new --old old --out p").stdout == old_line + "# no operations\n"
+    expect read_file_bytes("p") == tied([])
+  })
+}
+
+test "diff never takes a new file that can't be read for an empty one" with scenarios {
+  with_tool(() => {
+    expect run_command("diff x --old old --out p")
+      == CommandResult { exit_code: 2, stderr: "handpatch: \"x\": no such file or folder\n" }
+    expect is_unchanged()
+  })
+}
+
+test "whatever fails, diff leaves the earlier patch or the whole new one" with scenarios {
+  with_tool(() => check_all_or_nothing("diff short --old old --out p"))
 }

@@ -57,6 +57,8 @@ expect_exit 0 "$PROGRAM" compile - --out patch < script
 expect_exit 0 "$PROGRAM" compile script --out /dev/stdout
 cmp out patch
 "$PROGRAM" compile script --old old --out /dev/fd/1 | cmp - patch
+expect_exit 0 "$PROGRAM" diff new --old old --out tied
+"$PROGRAM" diff new --old old --out /dev/stdout | cmp - tied
 
 # If the patch has changed, the user is told so, even though its script can't be printed.
 cp original patch
