@@ -6,14 +6,14 @@ import ./suffix_array
 // A shorter run isn't looked for.
 pub const min_run = 32
 
-// With this many, about 3% of the windows that aren't in the old file get past the filter.
+// With this many, under 1% of the windows that aren't in the old file get past the filter.
 const filter_bits_per_byte = 32
 
 pub data Run { start: Size, length: Size }
 
 // A search of `suffixes` jumps all over memory, which is too slow to do for each byte of a file
 // that has nothing in common with the old one. So `filter` first rules out most searches that would
-// fail. It has a bit set for each window of `min_run` bytes in the old file.
+// fail. It has two bits set for each window of `min_run` bytes in the old file.
 pub type RunFinder { pub readonly old_file: [u8], suffixes: List<Size>, filter: BitSet }
   claim every start in @suffixes { start < @old_file.size }
 
@@ -22,7 +22,7 @@ pub fn RunFinder.new(old_file: [u8]) -> RunFinder {
 
   var filter = BitSet.new()
   for end in min_run..=old_file.size {
-    filter.add(filter_bit(old_file[end - min_run..end], old_file.size))
+    for bit in filter_bits(old_file[end - min_run..end], old_file.size) { filter.add(bit) }
   }
 
   RunFinder { old_file, suffixes: suffix_array.sort_suffixes(old_file), filter }
@@ -32,9 +32,8 @@ pub fn RunFinder.new(old_file: [u8]) -> RunFinder {
 pub fn RunFinder.longest(self, wanted: [u8]) -> Run? {
   claim if result is some(run) { run.length >= min_run and is_run(run, @old_file, wanted) }
 
-  if wanted.size < min_run or not @filter.has(filter_bit(wanted[..min_run], @old_file.size)) {
-    return none
-  }
+  window = wanted.slice(0, min_run) else return none
+  if not filter_bits(window, @old_file.size).all(bit => @filter.has(bit)) { return none }
 
   // The suffix that shares the most with `wanted` is on one side or the other of where it would
   // sort.
@@ -56,8 +55,11 @@ pub fn run_at(old_file: [u8], start: Size, wanted: [u8]) -> Run {
   Run { start, length: old_file[start..].common_prefix(wanted).size }
 }
 
-fn filter_bit(window: [u8], old_size: Size) -> Size {
-  Size(xxh.xxh64(window) % u64(old_size * filter_bits_per_byte + 1))
+// The two bits are in the same 64-bit word, so that testing both reads memory once.
+fn filter_bits(window: [u8], old_size: Size) -> [Size; 2] {
+  hash = xxh.xxh64(window)
+  first = hash % u64(old_size * filter_bits_per_byte + 1)
+  [Size(first), Size(first ^ (hash >> 58))]
 }
 
 // Whether the run is inside the old file, and `wanted` begins with its bytes.
