@@ -37,10 +37,15 @@ pub fn accept(text: [u8], old_file: List<u8>?) -> Script {
   if text.utf8() is some(decoded) and decoded.is_blank() { fail Blank {} }
   accepted = script_reader.read(text)
   proof if accepted.line_numbers.is_empty() and not text.has('#') { no_words_is_blank(text) }
+  proof tie_has_only_old_line(accepted, meanings(text))
   if old_file is some(bytes) {
     proof first_copy_has_first_line(accepted, meanings(text), bytes.size)
     _ = accepted.build(bytes)
   } else {
+    proof if accepted.patch.tie is some(tie) {
+      first_copy_has_first_line(accepted, meanings(text), tie.size)
+    }
+
     accepted.check_recorded_size()
   }
 

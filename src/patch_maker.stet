@@ -49,7 +49,30 @@ fn next_run(finder: RunFinder, in_step: Size, wanted: [u8]) -> Run? {
 
 // A patch that's made from two files is never refused for the old one, and builds exactly the new.
 pub proof fn builds_the_new_file(old_file: [u8], new_file: [u8]) {
-  claim make(old_file, new_file).build(old_file).flat_map(piece => piece) == new_file
+  claim if make(old_file, new_file) returns made {
+    made.build(old_file).flat_map(piece => piece) == new_file
+  }
+
+  if make(old_file, new_file) returns made { pieces_join_up(made, old_file, new_file) }
+}
+
+proof fn pieces_join_up(made: Patch, old_file: [u8], new_file: [u8]) {
+  require made.tie is some(tie) and describes(tie, old_file)
+  require old_file.size <= Size.max_items(), gives(made.operations, old_file, new_file)
+  claim made.build(old_file).flat_map(piece => piece) == new_file
+
+  prove made.build(old_file) == made.operations.map(operation => piece_of(operation, old_file))
+
+  joins_the_same(made.operations, made.build(old_file), old_file)
+}
+
+proof fn joins_the_same(operations: [Operation], pieces: [[u8]], old_file: [u8]) {
+  require pieces == operations.map(operation => piece_of(operation, old_file))
+  claim pieces.flat_map(piece => piece)
+    == operations.flat_map(operation => piece_of(operation, old_file))
+
+  spec last = operations.size - 1
+  if last >= 0 { joins_the_same(operations[..last], pieces[..last], old_file) }
 }
 
 spec fn gives(operations: [Operation], old_file: [u8], new_file: [u8]) -> Bool {

@@ -3,14 +3,17 @@ import codec
 import ./acceptance { accept }
 import ./grammar {
   is_blank, Meaning, line_meaning, lines_of, meaning_of, meanings, numbered_meanings,
+  patch_meanings,
 }
-import ./patch { Operation, Patch, is_tied_to_another, reads_past, reads_past_recorded_size }
+import ./patch {
+  Fingerprint, Operation, Patch, is_tied_to_another, reads_past, reads_past_recorded_size,
+}
 import ./patch_file
 import ./script { Script }
 import ./script_reader { entries, read }
 import ./script_writer {
   empty_note, for_editor, for_printing, help, printed_text, gap, line_text, operations_text,
-  script_text, spaced_hex, statement_text, total_length, write,
+  script_text, spaced_hex, statement_text, total_length, write, heading_lines, line_texts, tie_text,
 }
 
 part proofs/round_trip
@@ -20,26 +23,13 @@ pub proof fn script_reads_back(patch: Patch) {
   claim read(write(patch)).patch == patch
   claim every i, line_number in read(write(patch)).line_numbers { line_number == i + 1 }
 
-  script_means_operations(patch.operations)
-  written_lines_are_numbered(patch.operations)
-  spec back = read(write(patch))
-  prove every i in 0..patch.operations.size {
-    entries(back.patch, back.line_numbers)[i] == (i + 1, meaning_of(patch.operations[i]))
-      and back.patch.operations[i] == patch.operations[i]
-      and back.line_numbers[i] == i + 1
-  }
+  read_with_notes(write(patch), patch, [])
 }
 
 // The same goes for the text that the editor opens, with its help, and the text that's printed.
 // Neither is blank, so each is accepted unless the patch itself doesn't suit the old file.
 pub proof fn unedited_script_is_accepted(patch: Patch, old_file: List<u8>?) {
-  require if old_file is some(bytes) {
-    not is_tied_to_another(patch, bytes)
-      and every operation in patch.operations { not reads_past(operation, bytes.size) }
-  } else {
-    not reads_past_recorded_size(patch)
-  }
-
+  require suits(patch, old_file)
   claim accept(for_editor(patch), old_file) == Script.of(patch)
   claim accept(for_printing(patch), old_file) == Script.of(patch)
 
@@ -54,6 +44,12 @@ pub proof fn unedited_script_is_accepted(patch: Patch, old_file: List<u8>?) {
   } else {
     accepted_with_notes(printed, patch, [], old_file)
   }
+}
+
+spec fn suits(patch: Patch, old_file: List<u8>?) -> Bool {
+  bytes = old_file else return not reads_past_recorded_size(patch)
+  not is_tied_to_another(patch, bytes)
+    and every operation in patch.operations { not reads_past(operation, bytes.size) }
 }
 
 // A patch file that's turned into a script and back is the same, byte for byte.
@@ -84,6 +80,8 @@ pub proof fn comments_are_ignored(first: [u8], second: [u8], old_file: List<u8>?
 
   // A line's meaning depends only on what comes before its first #.
   prove meanings(first) == meanings(second)
+
+  same_meanings_same_script(first, second)
 }
 
 // An editor may save a script with any of the three line endings. It reads the same, and is
@@ -95,4 +93,5 @@ pub proof fn line_endings_are_ignored(text: [u8], ending: [u8], saved: [u8], old
   claim grammar.refused_line(saved, old_file) == grammar.refused_line(text, old_file)
 
   same_lines(text, ending)
+  same_meanings_same_script(text, saved)
 }

@@ -22,7 +22,7 @@ pub fn RunFinder.new(old_file: [u8]) -> RunFinder {
 
   var filter = BitSet.new()
   for end in min_run..=old_file.size {
-    for bit in filter_bits(old_file[end - min_run..end], old_file.size) { filter.add(bit) }
+    for bit in filter_bits(old_file[end - min_run..end], old_file) { filter.add(bit) }
   }
 
   RunFinder { old_file, suffixes: suffix_array.sort_suffixes(old_file), filter }
@@ -33,7 +33,7 @@ pub fn RunFinder.longest(self, wanted: [u8]) -> Run? {
   claim if result is some(run) { run.length >= min_run and is_run(run, @old_file, wanted) }
 
   window = wanted.slice(0, min_run) else return none
-  if not filter_bits(window, @old_file.size).all(bit => @filter.has(bit)) { return none }
+  if not filter_bits(window, @old_file).all(bit => @filter.has(bit)) { return none }
 
   // The suffix that shares the most with `wanted` is on one side or the other of where it would
   // sort.
@@ -56,9 +56,9 @@ pub fn run_at(old_file: [u8], start: Size, wanted: [u8]) -> Run {
 }
 
 // The two bits are in the same 64-bit word, so that testing both reads memory once.
-fn filter_bits(window: [u8], old_size: Size) -> [Size; 2] {
+fn filter_bits(window: [u8], old_file: [u8]) -> [Size; 2] {
   hash = xxh.xxh64(window)
-  first = hash % u64(old_size * filter_bits_per_byte + 1)
+  first = hash % u64(old_file.size * filter_bits_per_byte + 1)
   [Size(first), Size(first ^ (hash >> 58))]
 }
 

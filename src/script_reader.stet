@@ -1,8 +1,12 @@
 // Reads a script that a person may have edited. The claims hold it to the rules in grammar.stet.
 import codec
-import ./grammar { meaning_of, meanings, numbered_meanings, patch_meanings }
+import ./grammar {
+  Meaning, line_meaning, lines_of, meaning_of, meanings, numbered_meanings, patch_meanings,
+}
 import ./patch { Digest, Fingerprint, Operation, Patch }
 import ./script { Problem, Refusal, Script }
+
+part proofs/script_reader
 
 const line_breaks = ascii_set("\r\n")
 
@@ -29,6 +33,8 @@ pub fn read(text: [u8]) -> Script {
     invariant entries(patch, line_numbers) == numbered_meanings(meanings(text)[..index])
     invariant not meanings(text)[..index].has(:invalid)
 
+    proof meaning_follows_entries(text, index)
+    spec before = patch
     line_number = index + 1
     found = read_line(line) catch problem { fail Refusal { line_number, problem } }
     match take found {
@@ -38,6 +44,7 @@ pub fn read(text: [u8]) -> Script {
       some(:operation(operation)) => patch.operations.push(operation)
     }
 
+    proof entry_is_added(before, patch, line_numbers, (line_number, meanings(text)[index]))
     line_numbers.push(line_number)
   }
 
@@ -62,7 +69,7 @@ fn split_lines(text: [u8]) -> List<[u8]> {
 
 // Returns none if the line is blank or has only a comment.
 fn read_line(line: [u8]) -> Statement? {
-  claim grammar.line_meaning(line)
+  claim line_meaning(line)
     == if fails {
       :invalid
     } else {
@@ -115,7 +122,7 @@ fn read_hex(words: [[u8]]) -> List<u8> {
   bytes
 }
 
-pub spec fn entries(patch: Patch, line_numbers: [Int]) -> [(Int, grammar.Meaning)] {
+pub spec fn entries(patch: Patch, line_numbers: [Int]) -> [(Int, Meaning)] {
   require line_numbers.size == patch_meanings(patch).size
 
   range_list(0, line_numbers.size).map(i => (line_numbers[i], patch_meanings(patch)[i]))

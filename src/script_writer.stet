@@ -92,6 +92,7 @@ pub proof fn offsets_add_up(patch: Patch) {
 
   spec operations = patch.operations
   script_has_lines(operations)
+  heading_then_rest(patch.tie, operations_text(operations))
   prove every i in 0..operations.size {
     line_text(operations[i], total_length(operations[..i])).cut('#').1
       == some(" offset ".bytes + signed_decimal(total_length(operations[..i])))

@@ -14,8 +14,8 @@ pub fn sort_suffixes(file: [u8]) -> List<Size> {
 }
 
 fn sort(text: [Size], alphabet_size: Size) -> List<Size> {
-  require every symbol in text { symbol < alphabet_size }
-  claim every start in result { start < text.size }
+  proved require are_below(text, alphabet_size)
+  claim are_below(result, text.size)
 
   if text.is_empty() { return [] }
   is_rising = find_rising(text)
@@ -32,7 +32,7 @@ fn sort(text: [Size], alphabet_size: Size) -> List<Size> {
 
   // Ties are broken by sorting a text with one symbol for each piece, which is at most half as
   // long.
-  order = sort(valleys.map(start => ranks[start / 2]), rank_count)
+  order = sort(valleys.map(start => ranks[start / 2]), rank_count + 1)
   induce(text, is_rising, edges, order.map(index => valleys[index]))
 }
 
@@ -57,11 +57,20 @@ fn is_valley(is_rising: [Bool], start: Size) -> Bool {
 data Edges { starts: List<Size>, ends: List<Size> }
 
 fn bucket_edges(text: [Size], alphabet_size: Size) -> Edges {
+  proved require are_below(text, alphabet_size)
+  claim result.starts.size == alphabet_size and result.ends.size == alphabet_size
+
   var counts = List.filled(alphabet_size, Size(0))
-  for symbol in text { counts[symbol] += 1 }
+  for i, symbol in text {
+    invariant counts.sum() == i
+
+    counts[symbol] += 1
+  }
 
   var edges = Edges { starts: [], ends: [] }, total: Size = 0
-  for count in counts {
+  for symbol, count in counts {
+    invariant total == counts[..symbol].sum()
+
     edges.starts.push(total)
     total += count
     edges.ends.push(total)
@@ -72,6 +81,10 @@ fn bucket_edges(text: [Size], alphabet_size: Size) -> Edges {
 
 // Works out the order of all the suffixes from that of the valleys.
 fn induce(text: [Size], is_rising: [Bool], edges: Edges, valleys: [Size]) -> List<Size> {
+  proved require is_rising.size == text.size > 0, edges.starts.size == edges.ends.size
+  proved require are_below(text, edges.starts.size), are_below(valleys, text.size)
+  claim are_below(result, text.size)
+
   // An empty slot holds 0. Nothing comes before that suffix, so the passes skip it.
   var order = List.filled(text.size, Size(0)), ends = copy edges.ends
   for start in reverse valleys { put_last(edit order, edit ends[text[start]], start) }
@@ -106,17 +119,24 @@ fn put_last(edit order: [Size], edit bucket_end: Size, start: Size) {
   order[bucket_end] = start
 }
 
-// Numbers the pieces in order, giving equal neighbors one number, and says how many numbers it
+// Numbers the pieces from 1, giving equal neighbors one number, and says how many numbers it
 // used. No two valleys are adjacent, so each one's number is kept at half its start.
 fn rank_pieces(text: [Size], is_rising: [Bool], by_piece: [Size]) -> (List<Size>, Size) {
+  proved require are_below(by_piece, text.size)
+  claim result.0.size == text.size / 2 + 1 and are_below(result.0, result.1 + 1)
+
   var ranks = List.filled(text.size / 2 + 1, Size(0)), count: Size = 0, previous = text[..0]
   for start in by_piece {
     var end = start + 1
     while end < text.size and not is_valley(is_rising, end) { end += 1 }
     if count == 0 or text[start..end] != previous { count += 1 }
-    ranks[start / 2] = count - 1
+    ranks[start / 2] = count
     previous = text[start..end]
   }
 
   (ranks, count)
+}
+
+spec fn are_below(numbers: [Size], limit: Int) -> Bool {
+  every number in numbers { number < limit }
 }

@@ -7,16 +7,22 @@ proof fn first_copy_has_first_line(script: Script, lines: [Meaning], old_size: I
   claim match script.patch.operations.find_where(
     operation => patch.reads_past(operation, old_size)
   ) {
-    some(first) =>
-      lines.find_where(line => ends_beyond(line, old_size)) == some(script.line_numbers[first] - 1)
+    some(first) => lines.find_where(line => ends_beyond(line, old_size))
+      == some(script.line_numbers[script.patch.heading_size() + first] - 1)
     none => lines.find_where(line => ends_beyond(line, old_size)) is none
   }
 
+  spec skipped = script.patch.heading_size()
   first_entry_has_first_line(lines, old_size)
+  prove every i, entry in numbered_meanings(lines) {
+    entry.0 == script.line_numbers[i]
+      and ends_beyond(entry.1, old_size)
+        == (i >= skipped and patch.reads_past(script.patch.operations[i - skipped], old_size))
+  }
+
   prove every i, operation in script.patch.operations {
-    numbered_meanings(lines)[i] == (script.line_numbers[i], grammar.meaning_of(operation))
-      and ends_beyond(numbered_meanings(lines)[i].1, old_size)
-        == patch.reads_past(operation, old_size)
+    ends_beyond(numbered_meanings(lines)[skipped + i].1, old_size)
+      == patch.reads_past(operation, old_size)
   }
 }
 
@@ -30,6 +36,38 @@ proof fn first_entry_has_first_line(lines: [Meaning], old_size: Int) {
   if lines.size > 0 {
     first_entry_has_first_line(lines[..lines.size - 1], old_size)
   }
+}
+
+// A patch's tie is what its script's only `old` line says.
+proof fn tie_has_only_old_line(script: Script, lines: [Meaning]) {
+  require script_reader.entries(script.patch, script.line_numbers) == numbered_meanings(lines)
+  claim if script.patch.tie is some(tie) {
+    lines.get(script.line_numbers[0] - 1) == some(:tie(tie.size, tie.digest))
+  }
+
+  claim every i, line in lines {
+    if line is :tie(_, _) {
+      script.patch.tie is not none and i == script.line_numbers[0] - 1
+    }
+  }
+
+  entries_are_lines(lines)
+  prove every i, entry in numbered_meanings(lines) {
+    if entry.1 is :tie(_, _) { i == 0 and script.patch.tie is not none }
+  }
+
+  prove if script.patch.tie is some(tie) {
+    numbered_meanings(lines)[0] == (script.line_numbers[0], :tie(tie.size, tie.digest))
+  }
+}
+
+proof fn entries_are_lines(lines: [Meaning]) {
+  claim every entry in numbered_meanings(lines) { lines.get(entry.0 - 1) == some(entry.1) }
+  claim every i, line in lines {
+    line is :blank or numbered_meanings(lines).has((i + 1, line))
+  }
+
+  if lines.size > 0 { entries_are_lines(lines[..lines.size - 1]) }
 }
 
 spec fn is_all_space(text: [u8]) -> Bool {

@@ -80,18 +80,22 @@ proof fn splits_at_line_feeds(text: [u8]) {
   if end < text.size { splits_at_line_feeds(text[end + 1..]) }
 }
 
-proof fn script_means_operations(operations: [Operation]) {
-  claim meanings(operations_text(operations)) == operations.map(meaning_of) + [Meaning.blank]
+proof fn line_means_tie(tie: Fingerprint) {
+  claim line_meaning(tie_text(tie)) == :tie(tie.size, tie.digest)
 
-  script_writer.script_has_lines(operations)
-  script_writer.script_has_no_cr(operations)
-  splits_at_line_feeds(operations_text(operations))
-  script_starts_with_letter(operations)
-  prove every i in 0..operations.size {
-    meanings(operations_text(operations))[i] == meaning_of(operations[i])
-  } by {
-    line_means_operation(operations[i], total_length(operations[..i]))
-  }
+  spec hash = codec.hex_of(tie.digest).bytes
+  script_writer.tie_is_plain(tie)
+  codec.hex_digits_match_bytes(tie.digest)
+  number_is_word(tie.size)
+  last_word(hash)
+  word_then_rest(signed_decimal(tie.size), [' '] + hash)
+  word_then_rest("old".bytes, [' '] + signed_decimal(tie.size) + [' '] + hash)
+  prove tie_text(tie).word_list() == ["old".bytes, signed_decimal(tie.size), hash]
+}
+
+proof fn last_word(word: [u8]) {
+  require is_word(word)
+  claim ([' '] + word).word_list() == [word]
 }
 
 // So it can't be mistaken for a byte-order mark.
@@ -99,12 +103,12 @@ proof fn script_starts_with_letter(operations: [Operation]) {
   claim operations_text(operations).size == 0 or operations_text(operations)[0] is 'c' | 'i'
 }
 
-proof fn written_lines_are_numbered(operations: [Operation]) {
-  claim numbered_meanings(operations.map(meaning_of) + [Meaning.blank]).size == operations.size
-  claim every i in 0..operations.size {
-    numbered_meanings(operations.map(meaning_of) + [Meaning.blank])[i]
-      == (i + 1, meaning_of(operations[i]))
-  }
+proof fn all_lines_are_numbered(lines: [Meaning]) {
+  require every line in lines { line is not :blank }
+  claim numbered_meanings(lines).size == lines.size
+  claim every i, line in lines { numbered_meanings(lines)[i] == (i + 1, line) }
+
+  if lines.size > 0 { all_lines_are_numbered(lines[..lines.size - 1]) }
 }
 
 // Whether the lines end with LF, and each is empty or starts with a #.
@@ -135,61 +139,143 @@ proof fn comment_is_not_blank(text: [u8]) {
   claim not is_blank(text)
 }
 
-proof fn notes_change_nothing(operations: [Operation], notes: [u8]) {
+proof fn script_splits(patch: Patch, notes: [u8]) {
   require is_notes(notes)
-  claim meanings(operations_text(operations) + notes).size >= operations.size
-  claim every i, meaning in meanings(operations_text(operations) + notes) {
-    meaning == if i < operations.size { meaning_of(operations[i]) } else { :blank }
-  }
+  claim lines_of(script_text(patch) + notes)
+    == heading_lines(patch.tie) + line_texts(patch.operations) + notes.parts('\n')
 
-  claim numbered_meanings(meanings(operations_text(operations) + notes))
-    == numbered_meanings(meanings(operations_text(operations)))
+  script_writer.heading_then_rest(patch.tie, operations_text(patch.operations) + notes)
+  script_writer.lines_then_rest(patch.operations, notes)
+  script_starts_with_letter(patch.operations)
+  script_writer.script_has_no_cr(patch.operations)
+  splits_at_line_feeds(script_text(patch) + notes)
+}
 
-  spec text = operations_text(operations) + notes
-  script_writer.lines_then_rest(operations, notes)
-  script_starts_with_letter(operations)
-  script_writer.script_has_no_cr(operations)
-  splits_at_line_feeds(text)
-  notes_mean_nothing(notes)
-  prove lines_of(text) == script_writer.line_texts(operations) + notes.parts('\n')
-  prove every i in 0..operations.size { meanings(text)[i] == meaning_of(operations[i]) } by {
+proof fn lines_mean_patch(patch: Patch) {
+  claim (heading_lines(patch.tie) + line_texts(patch.operations)).map(line_meaning)
+    == patch_meanings(patch)
+
+  spec operations = patch.operations
+  if patch.tie is some(tie) { line_means_tie(tie) }
+  prove every i in 0..operations.size {
+    line_meaning(line_texts(operations)[i]) == meaning_of(operations[i])
+  } by {
     line_means_operation(operations[i], total_length(operations[..i]))
   }
 
+  prove line_texts(operations).map(line_meaning) == operations.map(meaning_of)
+}
+
+proof fn tie_is_in_place(patch: Patch, blanks: [Meaning]) {
+  require every line in blanks { line is :blank }
+  claim grammar.in_context(patch_meanings(patch) + blanks) == patch_meanings(patch) + blanks
+
+  prove every i, line in patch_meanings(patch) + blanks { i == 0 or line is not :tie(_, _) }
+}
+
+proof fn script_means_patch(patch: Patch, notes: [u8]) {
+  require is_notes(notes)
+  claim meanings(script_text(patch) + notes)
+    == patch_meanings(patch) + notes.parts('\n').map(line_meaning)
+
   spec blanks = notes.parts('\n').map(line_meaning)
-  prove meanings(text) == operations.map(meaning_of) + blanks
-  blanks_are_not_numbered(operations.map(meaning_of), blanks)
-  script_means_operations(operations)
+  script_splits(patch, notes)
+  lines_mean_patch(patch)
+  notes_mean_nothing(notes)
+  prove lines_of(script_text(patch) + notes).map(line_meaning) == patch_meanings(patch) + blanks
+  tie_is_in_place(patch, blanks)
+}
+
+proof fn entries_settle_script(back: Script, patch: Patch) {
+  require entries(back.patch, back.line_numbers) == numbered_meanings(patch_meanings(patch))
+  claim back.patch == patch and every i, line_number in back.line_numbers { line_number == i + 1 }
+
+  all_lines_are_numbered(patch_meanings(patch))
+  prove every i in 0..back.line_numbers.size {
+    entries(back.patch, back.line_numbers)[i] == (i + 1, patch_meanings(patch)[i])
+      and back.line_numbers[i] == i + 1
+      and patch_meanings(back.patch)[i] == patch_meanings(patch)[i]
+  }
+
+  meanings_settle_patch(back.patch, patch)
+}
+
+proof fn same_meanings_same_script(first: [u8], second: [u8]) {
+  require first.size <= Size.max_items(), second.size <= Size.max_items()
+  require meanings(first) == meanings(second)
+  claim if read(first) returns script { read(second) == script }
+
+  prove meanings(first).has(:invalid) == meanings(second).has(:invalid)
+
+  if read(first) returns script {
+    prove not meanings(first).has(:invalid)
+    prove not meanings(second).has(:invalid)
+    if read(second) returns other { same_entries_same_script(script, other) }
+  }
+}
+
+proof fn same_entries_same_script(first: Script, second: Script) {
+  require entries(first.patch, first.line_numbers) == entries(second.patch, second.line_numbers)
+  claim first == second
+
+  prove every i in 0..first.line_numbers.size {
+    entries(first.patch, first.line_numbers)[i] == entries(second.patch, second.line_numbers)[i]
+      and first.line_numbers[i] == second.line_numbers[i]
+      and patch_meanings(first.patch)[i] == patch_meanings(second.patch)[i]
+  }
+
+  meanings_settle_patch(first.patch, second.patch)
+}
+
+proof fn meanings_settle_patch(first: Patch, second: Patch) {
+  require patch_meanings(first) == patch_meanings(second)
+  claim first == second
+
+  prove if patch_meanings(first).size > 0 { patch_meanings(first)[0] == patch_meanings(second)[0] }
+  prove first.tie == second.tie
+  prove every i in 0..first.operations.size {
+    patch_meanings(first)[first.heading_size() + i] == meaning_of(second.operations[i])
+      and first.operations[i] == second.operations[i]
+  }
+}
+
+proof fn read_with_notes(text: Text, patch: Patch, notes: [u8]) {
+  require text.bytes == script_text(patch) + notes, is_notes(notes)
+  claim read(text).patch == patch
+  claim every i, line_number in read(text).line_numbers { line_number == i + 1 }
+
+  script_means_patch(patch, notes)
+  notes_mean_nothing(notes)
+  blanks_are_not_numbered(patch_meanings(patch), notes.parts('\n').map(line_meaning))
+  prove not meanings(text).has(:invalid)
+  entries_settle_script(read(text), patch)
 }
 
 proof fn accepted_with_notes(text: Text, patch: Patch, notes: [u8], old_file: List<u8>?) {
   require text.bytes == script_text(patch) + notes, is_notes(notes)
   require patch.operations.size > 0 or notes.has('#')
-  require if old_file is some(bytes) {
-    not is_tied_to_another(patch, bytes)
-      and every operation in patch.operations { not reads_past(operation, bytes.size) }
-  } else {
-    not reads_past_recorded_size(patch)
-  }
-
+  require suits(patch, old_file)
   claim accept(text, old_file) == Script.of(patch)
 
-  spec operations = patch.operations
   prove text.bytes.has('#') by {
-    if operations.size > 0 { script_has_comment(operations) }
+    if patch.operations.size > 0 { script_has_comment(patch.operations) }
   }
 
   comment_is_not_blank(text.bytes)
-  notes_change_nothing(operations, notes)
-  script_means_operations(operations)
-  written_lines_are_numbered(operations)
-  spec back = read(text)
-  prove back.patch.operations.size == operations.size
-  prove every i in 0..operations.size {
-    entries(back.patch, back.line_numbers)[i] == (i + 1, meaning_of(operations[i]))
-      and back.patch.operations[i] == operations[i]
-      and back.line_numbers[i] == i + 1
-  }
+  script_means_patch(patch, notes)
+  notes_mean_nothing(notes)
+  no_line_is_refused(text.bytes, patch, notes.parts('\n').map(line_meaning), old_file)
+  read_with_notes(text, patch, notes)
+}
+
+proof fn no_line_is_refused(text: [u8], patch: Patch, blanks: [Meaning], old_file: List<u8>?) {
+  require meanings(text) == patch_meanings(patch) + blanks, suits(patch, old_file)
+  require every line in blanks { line is :blank }
+  claim grammar.refused_line(text, old_file) is none
+
+  prove not meanings(text).has(:invalid)
+  prove grammar.recorded_size(meanings(text))
+    == if patch.tie is some(tie) { some(tie.size) } else { none }
 }
 
 proof fn script_has_comment(operations: [Operation]) {

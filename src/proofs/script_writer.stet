@@ -12,6 +12,23 @@ pub proof fn script_has_lines(operations: [Operation]) {
   lines_then_rest(operations, [])
 }
 
+pub proof fn heading_then_rest(tie: Fingerprint?, rest: [u8]) {
+  claim (heading_text(tie) + rest).parts('\n') == heading_lines(tie) + rest.parts('\n')
+  claim not heading_text(tie).has('\r')
+
+  if tie is some(recorded) { tie_is_plain(recorded) }
+}
+
+pub spec fn heading_lines(tie: Fingerprint?) -> [[u8]] {
+  if tie is some(recorded) { [tie_text(recorded)] } else { [] }
+}
+
+pub proof fn tie_is_plain(tie: Fingerprint) {
+  claim every c in tie_text(tie) { c is not '#' | '\n' | '\r' }
+
+  codec.hex_digits_match_bytes(tie.digest)
+}
+
 pub proof fn lines_then_rest(operations: [Operation], rest: [u8]) {
   claim (operations_text(operations) + rest).parts('\n')
     == line_texts(operations) + rest.parts('\n')
