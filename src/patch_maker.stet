@@ -61,8 +61,6 @@ proof fn pieces_join_up(made: Patch, old_file: [u8], new_file: [u8]) {
   require old_file.size <= Size.max_items(), gives(made.operations, old_file, new_file)
   claim made.build(old_file).flat_map(piece => piece) == new_file
 
-  prove made.build(old_file) == made.operations.map(operation => piece_of(operation, old_file))
-
   joins_the_same(made.operations, made.build(old_file), old_file)
 }
 

@@ -19,11 +19,6 @@ proof fn first_copy_has_first_line(script: Script, lines: [Meaning], old_size: I
       and ends_beyond(entry.1, old_size)
         == (i >= skipped and patch.reads_past(script.patch.operations[i - skipped], old_size))
   }
-
-  prove every i, operation in script.patch.operations {
-    ends_beyond(numbered_meanings(lines)[skipped + i].1, old_size)
-      == patch.reads_past(operation, old_size)
-  }
 }
 
 proof fn first_entry_has_first_line(lines: [Meaning], old_size: Int) {
@@ -54,10 +49,6 @@ proof fn tie_has_only_old_line(script: Script, lines: [Meaning]) {
   entries_are_lines(lines)
   prove every i, entry in numbered_meanings(lines) {
     if entry.1 is :tie(_, _) { i == 0 and script.patch.tie is not none }
-  }
-
-  prove if script.patch.tie is some(tie) {
-    numbered_meanings(lines)[0] == (script.line_numbers[0], :tie(tie.size, tie.digest))
   }
 }
 

@@ -58,8 +58,8 @@ proof fn line_means_operation(operation: Operation, offset: Int) {
       number_is_word(start)
       number_is_word(length)
       spec after_start = [' '] + signed_decimal(length) + end
-      word_then_rest(signed_decimal(length), end)
-      word_then_rest(signed_decimal(start), after_start)  // The words come off from right to left.
+      word_then_rest(signed_decimal(length), end)  // The words come off from right to left.
+      word_then_rest(signed_decimal(start), after_start)
       word_then_rest("copy".bytes, [' '] + signed_decimal(start) + after_start)
       prove (statement_text(operation) + end).word_list()
         == ["copy".bytes, signed_decimal(start), signed_decimal(length)]
@@ -134,11 +134,6 @@ proof fn blanks_are_not_numbered(lines: [Meaning], blanks: [Meaning]) {
   if blanks.size > 0 { blanks_are_not_numbered(lines, blanks[..blanks.size - 1]) }
 }
 
-proof fn comment_is_not_blank(text: [u8]) {
-  require text.has('#')
-  claim not is_blank(text)
-}
-
 proof fn script_splits(patch: Patch, notes: [u8]) {
   require is_notes(notes)
   claim lines_of(script_text(patch) + notes)
@@ -162,15 +157,11 @@ proof fn lines_mean_patch(patch: Patch) {
   } by {
     line_means_operation(operations[i], total_length(operations[..i]))
   }
-
-  prove line_texts(operations).map(line_meaning) == operations.map(meaning_of)
 }
 
 proof fn tie_is_in_place(patch: Patch, blanks: [Meaning]) {
   require every line in blanks { line is :blank }
   claim grammar.in_context(patch_meanings(patch) + blanks) == patch_meanings(patch) + blanks
-
-  prove every i, line in patch_meanings(patch) + blanks { i == 0 or line is not :tie(_, _) }
 }
 
 proof fn script_means_patch(patch: Patch, notes: [u8]) {
@@ -196,8 +187,6 @@ proof fn entries_settle_script(back: Script, patch: Patch) {
       and back.line_numbers[i] == i + 1
       and patch_meanings(back.patch)[i] == patch_meanings(patch)[i]
   }
-
-  meanings_settle_patch(back.patch, patch)
 }
 
 proof fn same_meanings_same_script(first: [u8], second: [u8]) {
@@ -205,11 +194,7 @@ proof fn same_meanings_same_script(first: [u8], second: [u8]) {
   require meanings(first) == meanings(second)
   claim if read(first) returns script { read(second) == script }
 
-  prove meanings(first).has(:invalid) == meanings(second).has(:invalid)
-
   if read(first) returns script {
-    prove not meanings(first).has(:invalid)
-    prove not meanings(second).has(:invalid)
     if read(second) returns other { same_entries_same_script(script, other) }
   }
 }
@@ -222,20 +207,6 @@ proof fn same_entries_same_script(first: Script, second: Script) {
     entries(first.patch, first.line_numbers)[i] == entries(second.patch, second.line_numbers)[i]
       and first.line_numbers[i] == second.line_numbers[i]
       and patch_meanings(first.patch)[i] == patch_meanings(second.patch)[i]
-  }
-
-  meanings_settle_patch(first.patch, second.patch)
-}
-
-proof fn meanings_settle_patch(first: Patch, second: Patch) {
-  require patch_meanings(first) == patch_meanings(second)
-  claim first == second
-
-  prove if patch_meanings(first).size > 0 { patch_meanings(first)[0] == patch_meanings(second)[0] }
-  prove first.tie == second.tie
-  prove every i in 0..first.operations.size {
-    patch_meanings(first)[first.heading_size() + i] == meaning_of(second.operations[i])
-      and first.operations[i] == second.operations[i]
   }
 }
 
@@ -261,21 +232,7 @@ proof fn accepted_with_notes(text: Text, patch: Patch, notes: [u8], old_file: Li
     if patch.operations.size > 0 { script_has_comment(patch.operations) }
   }
 
-  comment_is_not_blank(text.bytes)
-  script_means_patch(patch, notes)
-  notes_mean_nothing(notes)
-  no_line_is_refused(text.bytes, patch, notes.parts('\n').map(line_meaning), old_file)
   read_with_notes(text, patch, notes)
-}
-
-proof fn no_line_is_refused(text: [u8], patch: Patch, blanks: [Meaning], old_file: List<u8>?) {
-  require meanings(text) == patch_meanings(patch) + blanks, suits(patch, old_file)
-  require every line in blanks { line is :blank }
-  claim grammar.refused_line(text, old_file) is none
-
-  prove not meanings(text).has(:invalid)
-  prove grammar.recorded_size(meanings(text))
-    == if patch.tie is some(tie) { some(tie.size) } else { none }
 }
 
 proof fn script_has_comment(operations: [Operation]) {
