@@ -49,6 +49,7 @@ None.
 - Ctrl-C stops the tool at once, even if an edit isn't yet saved or kept.
 - If someone else changes the patch while it's in the editor, their version stays, and yours is kept
   in a temporary file.
+- `diff` takes NEW as a file's name, and not `-`. To pipe it in, name /dev/stdin.
 - `--out` replaces an existing file, but never an input, even a script that's redirected by `<`.
 - Scripts go to standard output, and messages to standard error. But `compile` and `diff` print no
   script if `--out` is standard output, which then has only the patch.
