@@ -7,8 +7,8 @@ None.
 1. If I turn a patch into a script and back, I get the same patch, byte for byte. That goes for a
    tied patch too, unless it's refused.
 2. So a script that I haven't edited builds exactly the new file that the patch built.
-3. Each line's offset is the sum of the lengths of the operations before it, which is where its
-   bytes land in the new file.
+3. Each line's offset is the sum of the lengths on the lines before it, which is where its first byte
+   lands in the new file.
 4. Whatever I type as an offset makes no difference.
 5. A copy that reads past the end of the old file is refused, and I'm told its line's number. Without
    `--old`, a tied patch's recorded size stands in for the old file's.
@@ -18,6 +18,8 @@ None.
 9. The line endings that my editor saves make no difference.
 10. A patch that `diff` makes builds exactly the new file from the old one.
 11. A tied patch never builds from an old file with another size or SHA-256.
+12. No insert line that the tool lays out has more than 16 bytes.
+13. How I spread inserted bytes over lines makes no difference to the new file.
 
 ## Other rules
 - Without `--old`, an untied patch's copies can't be checked. It's saved, with a message that says so.
@@ -26,14 +28,17 @@ None.
 - `--old` is read once, before the editor opens, so that it can be a pipe. Every try is judged against
   what it was then.
 - A line's number counts blank lines, comments and the `old` line. For a patch file, it's the line
-  that `show` prints.
+  that `show` prints, so every line of a long insert counts.
 - An invalid line is reported first, then a wrong old file, then a copy that reads past the end. Of
   several invalid lines, or several such copies, the first is named.
 - "wrong old file" gives that file's size without commas, so that it can be typed into the `old` line.
 - `show` prints the script of a patch that it refuses, and `edit` opens it.
 - A start, a length or a size can be up to 2^56. Empty copies and inserts are allowed and kept, but an
   empty copy that starts beyond the end of the old file is refused.
-- Neighboring operations are never merged, and a long insert is never split over lines.
+- Insert lines with no line between them are saved as one insert, even if some are empty. Any line
+  keeps two inserts apart, even a blank one or a comment. Neighboring copies are never merged.
+- If a patch has two inserts in a row, the line `# a separate insert` is printed between them, so that
+  rule 1 holds for it. Deleting that line joins them.
 - Your own comments aren't saved in the patch. A comment is always ignored, even if it seems to hold
   an operation, as when two lines are joined.
 - A blank script is refused, and cancels an edit. It's blank if it has only white space, in Unicode's
