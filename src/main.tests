@@ -207,6 +207,8 @@ test "compile and build match a model" (lines: List<Typed>, typed_offset: Int) w
   old_file = "hello old world".bytes
   var text = "# a heading\n", new_file = List<u8>(), comments = List<Text>(), bad_line: Int? = none
   for index, line in lines {
+    previous = lines[..index].last_where(earlier => earlier is not :comment)
+    if line is :insert(_) and previous is some(:insert(_)) { comments.push(" a separate insert") }
     if line is not :comment { comments.push(" offset {new_file.size}") }
     match line {
       :copy(start, length) => {
@@ -668,4 +670,27 @@ test "diff never takes a new file that can't be read for an empty one" with scen
 
 test "whatever fails, diff leaves the earlier patch or the whole new one" with scenarios {
   with_tool(() => check_all_or_nothing("diff short --old old --out p"))
+}
+
+test "two inserts in a row are kept apart, and the line between them counts" with scenarios {
+  with_tool(() => {
+    file = untied([:insert([0x0a]), :insert([]), :insert([0x0b]), :copy(9, 6)])
+    script = """
+      insert 0a                       # offset 0
+      # a separate insert
+      insert                          # offset 1
+      # a separate insert
+      insert 0b                       # offset 1
+      copy 9 6                        # offset 2
+
+      """
+
+    write_file("p", file)
+    expect run_command("show p --old short")
+      == CommandResult { exit_code: 1, stdout: script, stderr: past_short_file(6) }
+    expect run_command("build p --old short --out new").stderr == past_short_file(6)
+    expect run_command("edit p").stderr == "handpatch: nothing was changed\n" + unchecked
+    expect run_command("compile - --out q", input: script).stdout == script
+    expect read_file_bytes("p") == file and read_file_bytes("q") == file
+  })
 }

@@ -1,4 +1,4 @@
-import ./patch { Fingerprint }
+import random
 import ./script { Refusal }
 
 test "a generated patch comes back from its script" (patch: Patch) {
@@ -33,14 +33,8 @@ table Ending | text: Str {
   cr         | "\r"
 }
 
-test "however each line is ended, no operation is lost or renumbered" (
-  tie: Fingerprint?,
-  tie_ending: Ending,
-  lines: List<(Operation, Ending)>,
-) {
-  patch = Patch { tie, operations: lines.map(line => line.0) }
-  endings = List.filled(patch.heading_size(), tie_ending) + lines.map(line => line.1)
-  var text = ""
-  for i, line in write(patch).lines() { text.add("{line}{endings[i].text}") }
+test "however each line is ended, no operation is lost or renumbered" (patch: Patch, seed: u32) {
+  var rng = random.new(seed), text = ""
+  for line in write(patch).lines() { text.add("{line}{Ending.all[rng.below(3)].text}") }
   expect read(text) == Script.of(patch)
 }

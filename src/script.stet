@@ -1,6 +1,7 @@
 // A script is a patch whose tie and operations are on numbered lines, so that a refusal can name
 // one.
 import codec
+import ./layout
 import ./patch {
   Fingerprint, PastEnd, Patch, WrongOldFile, describes, is_tied_to_another, reads_past,
   reads_past_recorded_size,
@@ -50,7 +51,13 @@ pub fn Script.of(take patch: Patch) -> Script {
   claim result.patch == old patch
   claim every i, line_number in result.line_numbers { line_number == i + 1 }
 
-  line_numbers = List.filled_by(patch.heading_size() + patch.operations.size, i => i + 1)
+  var line_numbers = List.filled(patch.heading_size(), 1), lines_before: Int = patch.heading_size()
+  for i in 0..patch.operations.size {
+    if layout.is_set_apart(patch.operations, i) { lines_before += 1 }
+    line_numbers.push(lines_before + 1)
+    lines_before += 1
+  }
+
   Script { patch, line_numbers }
 }
 

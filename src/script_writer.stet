@@ -1,6 +1,7 @@
-// Writes a patch as a script. Its `old` line is first, if it's tied, and each operation has the
-// next line, as `Script.of` expects.
+// Writes a patch as a script. Its `old` line is first, if it's tied, and the operations follow on
+// the lines that layout.stet gives them.
 import codec
+import ./layout
 import ./patch { Fingerprint, Operation, Patch }
 
 part proofs/script_writer
@@ -23,6 +24,9 @@ pub const help = """
 
 // An empty patch gets a comment, since a blank script is refused.
 pub const empty_note = "# no operations\n"
+
+// This goes between two inserts. An empty line could be lost, as CR and then LF make one ending.
+pub const separator = "# a separate insert"
 
 // The script that the user's editor opens.
 pub fn for_editor(patch: Patch) -> Text {
@@ -49,6 +53,7 @@ pub fn write(patch: Patch) -> Text {
     invariant script == heading_text(patch.tie) + operations_text(operations[..i])
     invariant offset == total_length(operations[..i])
 
+    if layout.is_set_apart(operations, i) { script.add("{separator}\n") }
     text = statement(operation)
     padding = " ".repeat(statement_width - text.size)
     script.add("{text}{padding} # offset {offset}\n")

@@ -4,6 +4,7 @@ test "each operation has a line, with its offset in a comment" {
   expect untied([:copy(16, 300), :insert([0xde, 0x0a, 0]), :insert([]), :copy(0, 1)]).lines() == [
     "copy 16 300                     # offset 0",
     "insert de 0a 00                 # offset 300",
+    "# a separate insert",
     "insert                          # offset 303",
     "copy 0 1                        # offset 303",
   ]
