@@ -43,10 +43,17 @@ pub spec fn split_lines(text: [u8]) -> [[u8]] {
   [text[..end]] + split_lines(text[end + (if text[end..].starts_with("\r\n") { 2 } else { 1 })..])
 }
 
-// The meanings that aren't blank, each with its line's number.
+// The meanings that aren't blank, each with its line's number. An insert that's directly under
+// another is part of it.
 pub spec fn numbered_meanings(lines: [Meaning]) -> [(Int, Meaning)] {
   last = lines.last() else return []
   before = numbered_meanings(lines[..lines.size - 1])
+  if last is :insert(more)
+      and lines.get(lines.size - 2) is some(:insert(_))
+      and before.last() is some((line_number, :insert(bytes))) {
+    return before[..before.size - 1] + [(line_number, Meaning.insert(bytes + more))]
+  }
+
   if last is :blank { before } else { before + [(lines.size, last)] }
 }
 

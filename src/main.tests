@@ -208,8 +208,12 @@ test "compile and build match a model" (lines: List<Typed>, typed_offset: Int) w
   var text = "# a heading\n", new_file = List<u8>(), comments = List<Text>(), bad_line: Int? = none
   for index, line in lines {
     previous = lines[..index].last_where(earlier => earlier is not :comment)
-    if line is :insert(_) and previous is some(:insert(_)) { comments.push(" a separate insert") }
-    if line is not :comment { comments.push(" offset {new_file.size}") }
+    is_joined = line is :insert(_) and lines.get(index - 1) is some(:insert(_))
+    if line is not :comment and not is_joined {
+      if line is :insert(_) and previous is some(:insert(_)) { comments.push(" a separate insert") }
+      comments.push(" offset {new_file.size}")
+    }
+
     match line {
       :copy(start, length) => {
         text.add("copy {start} {length}")

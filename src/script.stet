@@ -7,7 +7,8 @@ import ./patch {
   reads_past_recorded_size,
 }
 
-// If the patch is tied, the first number is that of its `old` line.
+// If the patch is tied, the first number is that of its `old` line. An insert that takes several
+// lines has the number of its first.
 pub data Script { patch: Patch, line_numbers: List<Int> }
   where line_numbers.size == patch.heading_size() + patch.operations.size
 

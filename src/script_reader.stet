@@ -14,6 +14,7 @@ type Statement = tie(Fingerprint) | operation(Operation)
 
 pub fn read(text: [u8]) -> Script {
   // The script has what each line means, in order and with that line's number, and nothing else.
+  // Insert lines with no line between them are one operation, which has the first one's number.
   claim if succeeds {
     entries(result.patch, result.line_numbers) == numbered_meanings(meanings(text))
   }
@@ -24,7 +25,7 @@ pub fn read(text: [u8]) -> Script {
     meanings(text).find(:invalid) == some(line_number - 1)
   }
 
-  var patch = Patch { operations: [] }, line_numbers = List<Int>()
+  var patch = Patch { operations: [] }, line_numbers = List<Int>(), is_after_gap = true
 
   // Some editors add a byte-order mark.
   lines = split_lines(text.strip_prefix("\u{feff}") else text)
@@ -37,11 +38,15 @@ pub fn read(text: [u8]) -> Script {
     spec before = patch
     line_number = index + 1
     found = read_line(line) catch problem { fail Refusal { line_number, problem } }
+    is_set_apart = replace(edit is_after_gap, found is none)
     match take found {
       none => continue
       some(:tie(tie)) if line_numbers.is_empty() => patch.tie = tie
       some(:tie(_)) => fail Refusal { line_number, problem: :misplaced_tie }
-      some(:operation(operation)) => patch.operations.push(operation)
+      some(:operation(operation)) => {
+        if not is_set_apart and join_inserts(edit patch.operations, operation) { continue }
+        patch.operations.push(operation)
+      }
     }
 
     proof entry_is_added(before, patch, line_numbers, (line_number, meanings(text)[index]))
@@ -49,6 +54,17 @@ pub fn read(text: [u8]) -> Script {
   }
 
   Script { patch, line_numbers }
+}
+
+// Adds `next` to the last operation and returns true, if they're both inserts.
+fn join_inserts(edit operations: List<Operation>, next: Operation) -> Bool {
+  :insert(more) = next else return false
+  if edit operations.last() is some(:insert(bytes)) {
+    bytes.extend(more)
+    return true
+  }
+
+  false
 }
 
 // The library's `lines` doesn't end a line at a bare CR, so a comment would swallow what follows.

@@ -10,8 +10,31 @@ test "blank lines and comments are skipped, but count as lines" {
 }
 
 test "spacing, the case of hex digits and the base of a number are free" {
-  expect read("\tcopy  0x1F\t010\n insert DEad be  eF\ninsert").patch.operations
+  expect read("\tcopy  0x1F\t010\n insert DEad be  eF\n\ninsert").patch.operations
     == [:copy(31, 10), :insert([0xde, 0xad, 0xbe, 0xef]), :insert([])]
+}
+
+test "insert lines with no line between them are one insert, whatever their lengths" {
+  lines = ["copy 0 1", "insert", "insert 00 01 # a note", "insert", "  insert 02", "copy 1 1"]
+  expect read(lines.join(each("\n", "\r\n", "\r"))) == Script {
+    patch: Patch { operations: [:copy(0, 1), :insert([0, 1, 2]), :copy(1, 1)] },
+    line_numbers: [1, 2, 6],
+  }
+
+  expect read("insert\ninsert").patch.operations == [:insert([])]
+}
+
+test "any line keeps two inserts apart, and copies are never joined" {
+  expect read("insert 00\n{each("", " \t", "# a note", "#insert 01")}\ninsert 02")
+    == Script { patch: Patch { operations: [:insert([0]), :insert([2])] }, line_numbers: [1, 3] }
+  expect read("copy 0 1\ncopy 1 1").patch.operations == [:copy(0, 1), :copy(1, 1)]
+}
+
+test "each line of an insert holds whole bytes, and is refused by its own number" {
+  expect read("insert 00\ninsert 10 1\ninsert 1 12") fails Refusal {
+    line_number: 2,
+    problem: :bad_hex,
+  }
 }
 
 test "a script from a Windows editor is read" {
