@@ -201,17 +201,22 @@ test "whatever fails, compile leaves the earlier patch or the whole new one" wit
 
 // These are small, so that copies often end near the end of the old file, on either side.
 type Near = Int where 0 <= it <= 9
-type Typed = copy(Near, Near) | insert(u8) | comment
+type Typed = copy(Near, Near) | insert(u8, Near) | comment
 
 test "compile and build match a model" (lines: List<Typed>, typed_offset: Int) with scenarios {
   old_file = "hello old world".bytes
   var text = "# a heading\n", new_file = List<u8>(), comments = List<Text>(), bad_line: Int? = none
+  var line_offset = 0
   for index, line in lines {
     previous = lines[..index].last_where(earlier => earlier is not :comment)
-    is_joined = line is :insert(_) and lines.get(index - 1) is some(:insert(_))
+    is_joined = line is :insert(_, _) and lines.get(index - 1) is some(:insert(_, _))
     if line is not :comment and not is_joined {
-      if line is :insert(_) and previous is some(:insert(_)) { comments.push(" a separate insert") }
-      comments.push(" offset {new_file.size}")
+      if line is :insert(_, _) and previous is some(:insert(_, _)) {
+        comments.push(" a separate insert")
+      }
+
+      line_offset = new_file.size
+      comments.push(" offset {line_offset}")
     }
 
     match line {
@@ -225,9 +230,16 @@ test "compile and build match a model" (lines: List<Typed>, typed_offset: Int) w
           }
         }
       }
-      :insert(byte) => {
-        text.add("insert {Int(byte).hex(2)}")
-        new_file.push(byte)
+      :insert(byte, count) => {
+        text.add("insert {Int(byte).hex(2).repeat(count * 3)}")
+        for _ in 0..count * 3 {
+          if new_file.size == line_offset + 16 {
+            line_offset = new_file.size
+            comments.push(" offset {line_offset}")
+          }
+
+          new_file.push(byte)
+        }
       }
       :comment => {}
     }

@@ -53,10 +53,10 @@ pub fn Script.of(take patch: Patch) -> Script {
   claim every i, line_number in result.line_numbers { line_number == i + 1 }
 
   var line_numbers = List.filled(patch.heading_size(), 1), lines_before: Int = patch.heading_size()
-  for i in 0..patch.operations.size {
+  for i, operation in patch.operations {
     if layout.is_set_apart(patch.operations, i) { lines_before += 1 }
     line_numbers.push(lines_before + 1)
-    lines_before += 1
+    lines_before += layout.line_count(operation)
   }
 
   Script { patch, line_numbers }

@@ -13,7 +13,9 @@ const statement_width = 31
 pub const help = """
 
   # copy START LENGTH   copies bytes from the old file. Write 16 or 0x10.
-  # insert 0a ff ...    inserts bytes, given in hex.
+  # insert 0a ff ...    inserts bytes, given in hex. They're shown 16 to a line, but a line can
+  #                     hold any number. Insert lines with no line between them are saved as one
+  #                     insert, and a blank line or a comment line keeps two inserts apart.
   # old SIZE SHA256     ties the patch to the old file that has this size and hash, so that any
   #                     other is refused. It goes before the operations. Delete it to untie.
   #
@@ -54,9 +56,13 @@ pub fn write(patch: Patch) -> Text {
     invariant offset == total_length(operations[..i])
 
     if layout.is_set_apart(operations, i) { script.add("{separator}\n") }
-    text = statement(operation)
-    padding = " ".repeat(statement_width - text.size)
-    script.add("{text}{padding} # offset {offset}\n")
+    for line in 0..layout.line_count(operation) {
+      skipped = line * layout.bytes_per_line
+      text = statement(operation, skipped)
+      padding = " ".repeat(statement_width - text.size)
+      script.add("{text}{padding} # offset {offset + skipped}\n")
+    }
+
     offset += operation.length()
   }
 
@@ -70,14 +76,16 @@ fn heading(tie: Fingerprint?) -> Text {
   "old {recorded.size} {codec.hex(recorded.digest)}\n"
 }
 
-fn statement(operation: Operation) -> Text {
+// `skipped` is how many of an insert's bytes are on the lines above this one.
+fn statement(operation: Operation, skipped: Size) -> Text {
+  require skipped <= operation.length()
   claim result == statement_text(operation)
 
   match operation {
     :copy(start, length) => "copy {start} {length}"
     :insert(bytes) => {
       var text = "insert"
-      for byte in bytes {
+      for byte in bytes[skipped..].first_items(layout.bytes_per_line) {
         text.push(' ')
         codec.add_hex(edit text, [byte])
       }
