@@ -710,3 +710,158 @@ test "two inserts in a row are kept apart, and the line between them counts" wit
     expect read_file_bytes("p") == file and read_file_bytes("q") == file
   })
 }
+
+fn counting(size: Size) -> List<u8> { List.filled_by(size, i => u8(i)) }
+
+const first_16 = "insert 00 01 02 03 04 05 06 07 08 09 0a 0b 0c 0d 0e 0f"
+
+test "a long insert is typed on one line, and printed and opened on several" with scenarios {
+  with_tool(() => {
+    script = """
+      copy 0 6                        # offset 0
+      {first_16} # offset 6
+      insert 10 11 12 13 14 15 16 17 18 19 1a 1b 1c 1d 1e 1f # offset 22
+      insert 20 21 22 23 24 25 26 27  # offset 38
+      copy 9 6                        # offset 46
+
+      """
+
+    typed = "copy 0 6\ninsert {codec.hex(counting(40))}\ncopy 9 6\n"
+    compiled = run_command("compile - --out p --old old", input: typed)
+    expect compiled.exit_code == 0 and compiled.stdout == script
+    expect compiled.stderr.contains(
+      "7a2afec765d0aa54b1fb72051955c8d9bd717e1806ac838762520a6ba33b7bea"
+    )
+
+    expect run_command("edit p")
+      == CommandResult { stdout: script, stderr: "handpatch: nothing was changed\n" + unchecked }
+    expect read_file("seen/1") == script + script_writer.help
+    expect read_file_bytes("p") == untied([:copy(0, 6), :insert(counting(40)), :copy(9, 6)])
+  })
+}
+
+test "an insert's last line has 1 to 16 bytes, unless the insert is empty" with scenarios {
+  with_tool(() => {
+    from_20 = "20 21 22 23 24 25 26 27 28 29 2a 2b 2c 2d 2e 2f"
+    from_40 = "40 41 42 43 44 45 46 47 48 49 4a 4b 4c 4d 4e 4f"
+    from_50 = "50 51 52 53 54 55 56 57 58 59 5a 5b 5c 5d 5e 5f"
+    typed = "{first_16}\ncopy 0 1\ninsert {from_20} 30\ncopy 1 1\n"
+      + "insert {from_40} {from_50}\ncopy 2 1\ninsert\ncopy 3 1\n"
+    script = """
+      {first_16} # offset 0
+      copy 0 1                        # offset 16
+      insert {from_20} # offset 17
+      insert 30                       # offset 33
+      copy 1 1                        # offset 34
+      insert {from_40} # offset 35
+      insert {from_50} # offset 51
+      copy 2 1                        # offset 67
+      insert                          # offset 68
+      copy 3 1                        # offset 68
+
+      """
+
+    expect run_command("compile - --out p", input: typed)
+      == CommandResult { stdout: script, stderr: unchecked }
+  })
+}
+
+test "uneven insert lines are saved as one insert, and laid out again" with scenarios {
+  with_tool(() => {
+    typed = "copy 0 6\r\ninsert 00 01 # offset 99\r\ninsert\r\n  insert 02\r\n"
+      + "insert 030405060708090a0b0c0d0e0f101112 # the rest\r\ncopy 9 6\r\n"
+    compiled = run_command("compile - --out p --old old", input: typed)
+    expect compiled.exit_code == 0
+    expect compiled.stdout == """
+      copy 0 6                        # offset 0
+      {first_16} # offset 6
+      insert 10 11 12                 # offset 22
+      copy 9 6                        # offset 25
+
+      """
+    expect compiled.stderr.contains(
+      "a2b8eb65b0f93fffe03f4571726e59abb30b37fda74c61f09fd254fce36932d7"
+    )
+    expect read_file_bytes("p") == untied([:copy(0, 6), :insert(counting(19)), :copy(9, 6)])
+  })
+}
+
+test "half a byte is refused on its own line, and reopens as it was typed" with scenarios {
+  with_tool(() => {
+    typed = "copy 0 6\n{first_16} 10 11\ninsert 10 1\ninsert 1 12\n"
+    refused = run_command("compile - --out p", input: typed)
+    expect refused.exit_code == 1 and refused.stdout == "" and refused.stderr.contains("line 3:")
+
+    write_file("saves/1", typed)
+    expect run_command("edit p", input: "y\nn\n").stderr.starts_with("handpatch: line 3:")
+    expect read_file("seen/2") == typed and is_unchanged()
+  })
+}
+
+test "a refusal for a patch file counts every line of a long insert" with scenarios {
+  with_tool(() => {
+    write_file("p", "HPATCH1\n\u{2}I$The quick brown fox jumps over a dogC\t\u{7}")
+    refused = run_command("show p --old old")
+    expect refused.exit_code == 1 and refused.stderr.contains("line 4:")
+    expect refused.stdout == """
+      insert 54 68 65 20 71 75 69 63 6b 20 62 72 6f 77 6e 20 # offset 0
+      insert 66 6f 78 20 6a 75 6d 70 73 20 6f 76 65 72 20 61 # offset 16
+      insert 20 64 6f 67              # offset 32
+      copy 9 7                        # offset 36
+
+      """
+
+    typed = "insert {codec.hex(counting(33))}\ncopy 0 16\n"
+    expect run_command("compile - --out p", input: typed).stdout == """
+      {first_16} # offset 0
+      insert 10 11 12 13 14 15 16 17 18 19 1a 1b 1c 1d 1e 1f # offset 16
+      insert 20                       # offset 32
+      copy 0 16                       # offset 33
+
+      """
+    expect run_command("build p --old old --out new")
+      == CommandResult { exit_code: 1, stderr: refused.stderr }
+
+    write_file("p", tied([:insert(counting(33)), :copy(0, 16)]))
+    expect run_command(each("show p", "edit p")).stderr.starts_with("handpatch: line 5:")
+  })
+}
+
+test "diff saves a long insert whole, and prints it on several lines" with scenarios {
+  with_tool(() => {
+    write_file("old", "version=1.0.3;log=off")
+    write_file("new", "version=1.0.3;log=off;server=updates.example")
+    made = run_command("diff new --old old --out p")
+    expect made.exit_code == 0
+    expect made.stdout == """
+      old 21 01e26c106d4c43c6ca025efb03d0670df2d888b882d53f858192721dad77e0fa
+      copy 0 21                       # offset 0
+      insert 3b 73 65 72 76 65 72 3d 75 70 64 61 74 65 73 2e # offset 21
+      insert 65 78 61 6d 70 6c 65     # offset 37
+
+      """
+    expect made.stderr.contains("079297eefe65ad1cbba93b6a37996470bf3a00ca0901fa4f009286922f6aa206")
+    expect patch_file.decode(read_file_bytes("p") else []).operations
+      == [:copy(0, 21), :insert(copy ";server=updates.example".bytes)]
+  })
+}
+
+test "diff prints an insert of 32 bytes as two full lines" with scenarios {
+  with_tool(() => {
+    letters = "abcdefghijklmnopqrstuvwxyz012345"
+    capitals = "ABCDEFGHIJKLMNOPQRSTUVWXYZ6789+"
+    write_file("old", "{capitals}/{letters}-{letters}tail:x:in step.")
+    write_file("new", "!{letters}tail:y:in step.{capitals}?{capitals}/")
+    expect run_command("diff new --old old --out p").stdout == """
+      old 112 5e104664491f7fe9f220b2e8effcda464b06e8ae83c688b0e1c8673843831691
+      insert 21                       # offset 0
+      copy 65 37                      # offset 1
+      insert 79                       # offset 38
+      copy 103 9                      # offset 39
+      insert 41 42 43 44 45 46 47 48 49 4a 4b 4c 4d 4e 4f 50 # offset 48
+      insert 51 52 53 54 55 56 57 58 59 5a 36 37 38 39 2b 3f # offset 64
+      copy 0 32                       # offset 80
+
+      """
+  })
+}

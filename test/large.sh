@@ -1,11 +1,11 @@
 #!/bin/sh
-# Takes a patch with 500,000 operations and an insert of 4 MB through every command.
+# Takes a patch with 500,000 operations and an insert of 16 MB through every command.
 set -eu
 unset VISUAL
 export TMPDIR="$PWD"
 
 head -c 4000000 /dev/urandom > old
-head -c 4000000 /dev/urandom > inserted
+head -c 16777216 /dev/urandom > inserted
 {
   awk 'BEGIN { for (i = 0; i < 500000; i++) print "copy", i * 8, 8 }'
   printf 'insert'
@@ -13,9 +13,11 @@ head -c 4000000 /dev/urandom > inserted
 } > typed
 
 "$PROGRAM" compile typed --old old --out patch > printed
-test "$(tail -c 17 printed)" = '# offset 4000000'
+test "$(tail -c 18 printed)" = '# offset 20777200'
+test "$(grep -c ^insert printed)" = 1048576
 
-"$PROGRAM" show patch | "$PROGRAM" compile - --out again | cmp - printed
+# An insert's lines are saved as one insert, so they don't make the patch any bigger.
+timeout 30 "$PROGRAM" show patch | timeout 30 "$PROGRAM" compile - --out again | cmp - printed
 cmp patch again
 
 EDITOR=true "$PROGRAM" edit again --old old | cmp - printed
