@@ -46,6 +46,11 @@ pub spec fn split_lines(text: [u8]) -> [[u8]] {
 // The meanings that aren't blank, each with its line's number. An insert that's directly under
 // another is part of it.
 pub spec fn numbered_meanings(lines: [Meaning]) -> [(Int, Meaning)] {
+  claim if lines.size > 0 and lines[lines.size - 1] is not :blank {
+    result.size > 0
+      and (result[result.size - 1].1 is :insert(_)) == (lines[lines.size - 1] is :insert(_))
+  }
+
   last = lines.last() else return []
   before = numbered_meanings(lines[..lines.size - 1])
   if last is :insert(more)

@@ -11,6 +11,7 @@ import user
 import ./acceptance { Blank, accept }
 import ./editor { Draft }
 import ./grammar
+import ./layout
 import ./messages { say }
 import ./patch
 import ./patch_file
@@ -459,11 +460,11 @@ spec fn is_read_from(path: Path?, contents: List<u8>?) -> Bool {
   }
 }
 
-// Whether the script has what was read from that patch, on lines 1, 2 and so on.
+// Whether the script has what was read from that patch, on the lines that `show` prints.
 spec fn is_script_of(patch_path: Path, shown: Script) -> Bool {
   (any io.read(from, _) returned file {
     from == patch_path and file == patch_file.file_bytes(shown.patch)
-  }) and every i, line_number in shown.line_numbers { line_number == i + 1 }
+  }) and shown.line_numbers == layout.first_lines(shown.patch)
 }
 
 spec fn has_reported_any_change() -> Bool {

@@ -5,23 +5,25 @@ import ./grammar {
   is_blank, Meaning, line_meaning, lines_of, meaning_of, meanings, numbered_meanings,
   patch_meanings,
 }
+import ./layout { first_lines, lines_above, lines_for, own_lines }
 import ./patch {
-  Fingerprint, Operation, Patch, is_tied_to_another, reads_past, reads_past_recorded_size,
+  Fingerprint, Operation, Patch, is_tied_to_another, reads_past, reads_past_recorded_size, yields,
 }
 import ./patch_file
 import ./script { Script }
 import ./script_reader { entries, read }
 import ./script_writer {
-  empty_note, for_editor, for_printing, help, printed_text, gap, line_text, operations_text,
+  empty_note, for_editor, for_printing, help, printed_text, gap, line_text, lines_text, length_of,
   script_text, spaced_hex, statement_text, total_length, write, heading_lines, line_texts, tie_text,
 }
 
-part proofs/round_trip
+part proofs/round_trip, proofs/new_file
 
-// An unedited script is accepted, and has the same tie and operations, on lines 1, 2 and so on.
+// An unedited script is accepted, and has the same tie and operations, on the lines that a refusal
+// for the patch file would name.
 pub proof fn script_reads_back(patch: Patch) {
   claim read(write(patch)).patch == patch
-  claim every i, line_number in read(write(patch)).line_numbers { line_number == i + 1 }
+  claim read(write(patch)).line_numbers == first_lines(patch)
 
   read_with_notes(write(patch), patch, [])
 }
@@ -68,6 +70,49 @@ pub proof fn rebuilds_same_file(patch: Patch, old_file: [u8]) {
   }
 
   script_reads_back(patch)
+}
+
+// Each copy or insert line's offset is where that line's bytes really land in the new file.
+pub proof fn offsets_are_positions(patch: Patch, old_file: [u8], index: Int) {
+  spec text = write(patch)
+  spec lines = meanings(text)
+
+  require lines.get(index) is some(:copy(_, _) | :insert(_))
+
+  claim if patch.build(old_file) returns pieces {
+    spec offset = new_file_of(lines[..index], old_file).size
+    lines_of(text)[index].cut('#').1 == some(" offset ".bytes + signed_decimal(offset))
+      and appears_at(pieces.flat_map(piece => piece), bytes_from(lines[index], old_file), offset)
+  }
+
+  if patch.build(old_file) returns pieces {
+    pieces_are_written_lines(patch, pieces, old_file)
+    comment_counts_bytes_above(text, patch, old_file, index)
+    line_follows_those_above(lines, old_file, index)
+  }
+}
+
+// The new file is the bytes of each line in turn, however the lines are grouped into operations.
+pub proof fn builds_what_lines_say(text: [u8], old_file: [u8]) {
+  claim if read(text) returns script and script.patch.build(old_file) returns pieces {
+    pieces.flat_map(piece => piece) == new_file_of(meanings(text), old_file)
+  }
+
+  if read(text) returns script and script.patch.build(old_file) returns pieces {
+    pieces_are_lines(script.patch, pieces, meanings(text), old_file)
+  }
+}
+
+spec fn new_file_of(lines: [Meaning], old_file: [u8]) -> [u8] {
+  lines.flat_map(line => bytes_from(line, old_file))
+}
+
+spec fn bytes_from(line: Meaning, old_file: [u8]) -> [u8] {
+  match line {
+    :copy(start, length) => old_file.slice(start, start + length) else []
+    :insert(bytes) => bytes
+    else => []
+  }
 }
 
 // Two scripts that differ only in their comments, where the offsets are, read the same, and

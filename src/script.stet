@@ -7,12 +7,15 @@ import ./patch {
   reads_past_recorded_size,
 }
 
+// An i128 holds the total of any operations' line counts, so no patch has too many lines to number.
+pub type LineNumber = i128
+
 // If the patch is tied, the first number is that of its `old` line. An insert that takes several
 // lines has the number of its first.
-pub data Script { patch: Patch, line_numbers: List<Int> }
+pub data Script { patch: Patch, line_numbers: List<LineNumber> }
   where line_numbers.size == patch.heading_size() + patch.operations.size
 
-pub data Refusal { line_number: Int, problem: Problem }
+pub data Refusal { line_number: LineNumber, problem: Problem }
 
 pub type Problem =
   | unknown_operation
@@ -50,10 +53,15 @@ fn Problem.message(self) -> Text {
 // Numbers the lines as script_writer lays them out.
 pub fn Script.of(take patch: Patch) -> Script {
   claim result.patch == old patch
-  claim every i, line_number in result.line_numbers { line_number == i + 1 }
+  claim result.line_numbers == layout.first_lines(old patch)
 
-  var line_numbers = List.filled(patch.heading_size(), 1), lines_before: Int = patch.heading_size()
+  var line_numbers = List<LineNumber>.filled(patch.heading_size(), 1)
+  var lines_before: LineNumber = patch.heading_size()
   for i, operation in patch.operations {
+    invariant line_numbers == layout.first_lines(patch)[..patch.heading_size() + i]
+    invariant lines_before == patch.heading_size() + layout.lines_for(patch.operations[..i]).size
+    invariant 0 <= lines_before <= 1 + i * (1 << 56)
+
     if layout.is_set_apart(patch.operations, i) { lines_before += 1 }
     line_numbers.push(lines_before + 1)
     lines_before += layout.line_count(operation)

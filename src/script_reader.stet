@@ -4,7 +4,7 @@ import ./grammar {
   Meaning, line_meaning, lines_of, meaning_of, meanings, numbered_meanings, patch_meanings,
 }
 import ./patch { Digest, Fingerprint, Operation, Patch }
-import ./script { Problem, Refusal, Script }
+import ./script { LineNumber, Problem, Refusal, Script }
 
 part proofs/script_reader
 
@@ -25,7 +25,7 @@ pub fn read(text: [u8]) -> Script {
     meanings(text).find(:invalid) == some(line_number - 1)
   }
 
-  var patch = Patch { operations: [] }, line_numbers = List<Int>(), is_after_gap = true
+  var patch = Patch { operations: [] }, line_numbers = List<LineNumber>(), is_after_gap = true
 
   // Some editors add a byte-order mark.
   lines = split_lines(text.strip_prefix("\u{feff}") else text)
@@ -33,6 +33,7 @@ pub fn read(text: [u8]) -> Script {
     invariant line_numbers.size == patch.heading_size() + patch.operations.size
     invariant entries(patch, line_numbers) == numbered_meanings(meanings(text)[..index])
     invariant not meanings(text)[..index].has(:invalid)
+    invariant is_after_gap == (index == 0 or meanings(text)[index - 1] is :blank)
 
     proof meaning_follows_entries(text, index)
     spec before = patch
@@ -44,12 +45,16 @@ pub fn read(text: [u8]) -> Script {
       some(:tie(tie)) if line_numbers.is_empty() => patch.tie = tie
       some(:tie(_)) => fail Refusal { line_number, problem: :misplaced_tie }
       some(:operation(operation)) => {
-        if not is_set_apart and join_inserts(edit patch.operations, operation) { continue }
+        if not is_set_apart and join_inserts(edit patch.operations, operation) {
+          proof entry_is_extended(before, patch, line_numbers, meanings(text)[..index + 1])
+          continue
+        }
+
         patch.operations.push(operation)
       }
     }
 
-    proof entry_is_added(before, patch, line_numbers, (line_number, meanings(text)[index]))
+    proof entry_is_added(before, patch, line_numbers, meanings(text)[..index + 1])
     line_numbers.push(line_number)
   }
 
@@ -138,7 +143,7 @@ fn read_hex(words: [[u8]]) -> List<u8> {
   bytes
 }
 
-pub spec fn entries(patch: Patch, line_numbers: [Int]) -> [(Int, Meaning)] {
+pub spec fn entries(patch: Patch, line_numbers: [LineNumber]) -> [(Int, Meaning)] {
   require line_numbers.size == patch_meanings(patch).size
 
   range_list(0, line_numbers.size).map(i => (line_numbers[i], patch_meanings(patch)[i]))

@@ -1,7 +1,8 @@
 // Writes a patch as a script. Its `old` line is first, if it's tied, and the operations follow on
 // the lines that layout.stet gives them.
 import codec
-import ./layout
+import ./grammar { Meaning }
+import ./layout { lines_above, lines_for, own_lines }
 import ./patch { Fingerprint, Operation, Patch }
 
 part proofs/script_writer
@@ -52,17 +53,23 @@ pub fn write(patch: Patch) -> Text {
   // An i128 holds the total of any list of lengths, so no patch is too large to show.
   var script = heading(patch.tie), offset: i128 = 0
   for i, operation in operations {
-    invariant script == heading_text(patch.tie) + operations_text(operations[..i])
-    invariant offset == total_length(operations[..i])
+    invariant script == heading_text(patch.tie) + lines_text(lines_for(operations[..i]))
+    invariant offset == total_length(lines_for(operations[..i]))
+    invariant 0 <= offset <= i * (1 << 56)
 
     if layout.is_set_apart(operations, i) { script.add("{separator}\n") }
     for line in 0..layout.line_count(operation) {
-      skipped = line * layout.bytes_per_line
-      text = statement(operation, skipped)
+      invariant script
+        == heading_text(patch.tie)
+          + lines_text(lines_above(operations, i) + own_lines(operation)[..line])
+
+      proof line_is_added(lines_above(operations, i), operation, line)
+      text = statement(operation, line)
       padding = " ".repeat(statement_width - text.size)
-      script.add("{text}{padding} # offset {offset + skipped}\n")
+      script.add("{text}{padding} # offset {offset + line * layout.bytes_per_line}\n")
     }
 
+    proof lines_have_length(operation, own_lines(operation).size)
     offset += operation.length()
   }
 
@@ -76,16 +83,16 @@ fn heading(tie: Fingerprint?) -> Text {
   "old {recorded.size} {codec.hex(recorded.digest)}\n"
 }
 
-// `skipped` is how many of an insert's bytes are on the lines above this one.
-fn statement(operation: Operation, skipped: Size) -> Text {
-  require skipped <= operation.length()
-  claim result == statement_text(operation)
+// `line` counts from the operation's first line, which is 0.
+fn statement(operation: Operation, line: Size) -> Text {
+  require line < layout.line_count(operation)
+  claim result == statement_text(own_lines(operation)[line])
 
   match operation {
     :copy(start, length) => "copy {start} {length}"
     :insert(bytes) => {
       var text = "insert"
-      for byte in bytes[skipped..].first_items(layout.bytes_per_line) {
+      for byte in bytes[line * layout.bytes_per_line..].first_items(layout.bytes_per_line) {
         text.push(' ')
         codec.add_hex(edit text, [byte])
       }
@@ -95,40 +102,35 @@ fn statement(operation: Operation, skipped: Size) -> Text {
   }
 }
 
-// Each operation's comment is the sum of the lengths of the operations before it.
+// Each copy or insert line's comment is the sum of the lengths on the lines before it.
 pub proof fn offsets_add_up(patch: Patch) {
-  claim write(patch).bytes.parts('\n').size == patch.heading_size() + patch.operations.size + 1
-  claim every i in 0..patch.operations.size {
-    write(patch).bytes.parts('\n')[patch.heading_size() + i].cut('#').1
-      == some(" offset ".bytes + signed_decimal(total_length(patch.operations[..i])))
+  spec lines = lines_for(patch.operations)
+  claim write(patch).bytes.parts('\n').size == patch.heading_size() + lines.size + 1
+  claim every i, line in lines {
+    line is :blank
+      or write(patch).bytes.parts('\n')[patch.heading_size() + i].cut('#').1
+        == some(" offset ".bytes + signed_decimal(total_length(lines[..i])))
   }
 
-  spec operations = patch.operations
-  script_has_lines(operations)
-  heading_then_rest(patch.tie, operations_text(operations))
-  prove every i in 0..operations.size {
-    line_text(operations[i], total_length(operations[..i])).cut('#').1
-      == some(" offset ".bytes + signed_decimal(total_length(operations[..i])))
+  lines_then_rest(lines, [])
+  heading_then_rest(patch.tie, lines_text(lines))
+  prove every i in 0..lines.size {
+    lines[i] is :blank
+      or line_text(lines[i], total_length(lines[..i])).cut('#').1
+        == some(" offset ".bytes + signed_decimal(total_length(lines[..i])))
   } by {
-    line_has_comment(operations[i], total_length(operations[..i]))
+    line_has_comment(lines[i], total_length(lines[..i]))
   }
 }
 
-// An offset is where the operation's bytes really land in the new file.
-pub proof fn offsets_are_positions(patch: Patch, old_file: [u8], i: Int) {
-  require 0 <= i < patch.operations.size
-  claim if patch.build(old_file) returns pieces {
-    pieces[..i].sum(piece => piece.size) == total_length(patch.operations[..i])
-  }
-}
-
-pub spec fn total_length(operations: [Operation]) -> Int { operations.sum(length_of) }
+pub spec fn total_length(lines: [Meaning]) -> Int { lines.sum(length_of) }
 
 // This doesn't call `Operation.length`, so that a slip there can't change the claims too.
-spec fn length_of(operation: Operation) -> Int {
-  match operation {
+pub spec fn length_of(line: Meaning) -> Int {
+  match line {
     :copy(_, length) => length
     :insert(bytes) => bytes.size
+    else => 0
   }
 }
 
@@ -141,7 +143,7 @@ pub spec fn printed_text(patch: Patch) -> [u8] {
 }
 
 pub spec fn script_text(patch: Patch) -> [u8] {
-  heading_text(patch.tie) + operations_text(patch.operations)
+  heading_text(patch.tie) + lines_text(lines_for(patch.operations))
 }
 
 pub spec fn heading_text(tie: Fingerprint?) -> [u8] {
@@ -152,24 +154,26 @@ pub spec fn tie_text(tie: Fingerprint) -> [u8] {
   "old ".bytes + signed_decimal(tie.size) + [' '] + codec.hex_of(tie.digest).bytes
 }
 
-pub spec fn operations_text(operations: [Operation]) -> [u8] {
-  last = operations.last() else return []
-  before = operations[..operations.size - 1]
-  operations_text(before) + line_text(last, total_length(before)) + ['\n']
+pub spec fn lines_text(lines: [Meaning]) -> [u8] {
+  last = lines.last() else return []
+  before = lines[..lines.size - 1]
+  lines_text(before) + line_text(last, total_length(before)) + ['\n']
 }
 
-pub spec fn line_text(operation: Operation, offset: Int) -> [u8] {
-  statement_text(operation) + gap(operation) + "# offset " + signed_decimal(offset)
+pub spec fn line_text(line: Meaning, offset: Int) -> [u8] {
+  if line is :blank { return separator.bytes }
+  statement_text(line) + gap(line) + "# offset " + signed_decimal(offset)
 }
 
-pub spec fn gap(operation: Operation) -> [u8] {
-  repeated_byte(' ', max(statement_width - statement_text(operation).size, 0) + 1)
+pub spec fn gap(line: Meaning) -> [u8] {
+  repeated_byte(' ', max(statement_width - statement_text(line).size, 0) + 1)
 }
 
-pub spec fn statement_text(operation: Operation) -> [u8] {
-  match operation {
+pub spec fn statement_text(line: Meaning) -> [u8] {
+  match line {
     :copy(start, length) => "copy ".bytes + signed_decimal(start) + [' '] + signed_decimal(length)
     :insert(bytes) => "insert".bytes + bytes.flat_map(spaced_hex)
+    else => []
   }
 }
 

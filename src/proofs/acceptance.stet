@@ -53,9 +53,12 @@ proof fn tie_has_only_old_line(script: Script, lines: [Meaning]) {
 }
 
 proof fn entries_are_lines(lines: [Meaning]) {
-  claim every entry in numbered_meanings(lines) { lines.get(entry.0 - 1) == some(entry.1) }
+  claim every entry in numbered_meanings(lines) {
+    entry.1 is :insert(_) or lines.get(entry.0 - 1) == some(entry.1)
+  }
+
   claim every i, line in lines {
-    line is :blank or numbered_meanings(lines).has((i + 1, line))
+    line is :blank | :insert(_) or numbered_meanings(lines).has((i + 1, line))
   }
 
   if lines.size > 0 { entries_are_lines(lines[..lines.size - 1]) }

@@ -47,13 +47,29 @@ proof fn hex_reads_back(bytes: [u8]) {
   }
 }
 
-proof fn line_means_operation(operation: Operation, offset: Int) {
-  claim line_meaning(line_text(operation, offset)) == meaning_of(operation)
+spec fn is_laid_out(line: Meaning) -> Bool {
+  match line {
+    :blank => true
+    :copy(start, length) => 0 <= start <= 1 << 56 and 0 <= length <= 1 << 56
+    :insert(bytes) => bytes.size <= 16
+    :tie(_, _) | :invalid => false
+  }
+}
 
-  script_writer.line_has_comment(operation, offset)
-  spec end = gap(operation)
+proof fn all_are_laid_out(operations: [Operation]) {
+  claim every line in lines_for(operations) { is_laid_out(line) }
+
+  if operations.size > 0 { all_are_laid_out(operations[..operations.size - 1]) }
+}
+
+proof fn line_reads_back(line: Meaning, offset: Int) {
+  require is_laid_out(line)
+  claim line_meaning(line_text(line, offset)) == line
+
+  script_writer.line_has_comment(line, offset)
+  spec end = gap(line)
   gap_has_no_words(end)
-  match operation {
+  match line {
     :copy(start, length) => {
       number_is_word(start)
       number_is_word(length)
@@ -61,13 +77,14 @@ proof fn line_means_operation(operation: Operation, offset: Int) {
       word_then_rest(signed_decimal(length), end)  // The words come off from right to left.
       word_then_rest(signed_decimal(start), after_start)
       word_then_rest("copy".bytes, [' '] + signed_decimal(start) + after_start)
-      prove (statement_text(operation) + end).word_list()
+      prove (statement_text(line) + end).word_list()
         == ["copy".bytes, signed_decimal(start), signed_decimal(length)]
     }
     :insert(bytes) => {
       hex_splits(bytes, end)
       hex_reads_back(bytes)
     }
+    else => {}
   }
 }
 
@@ -99,16 +116,73 @@ proof fn last_word(word: [u8]) {
 }
 
 // So it can't be mistaken for a byte-order mark.
-proof fn script_starts_with_letter(operations: [Operation]) {
-  claim operations_text(operations).size == 0 or operations_text(operations)[0] is 'c' | 'i'
+proof fn script_starts_with_ascii(lines: [Meaning]) {
+  claim lines_text(lines).size == 0 or lines_text(lines)[0] < 0x80
 }
 
-proof fn all_lines_are_numbered(lines: [Meaning]) {
-  require every line in lines { line is not :blank }
-  claim numbered_meanings(lines).size == lines.size
-  claim every i, line in lines { numbered_meanings(lines)[i] == (i + 1, line) }
+spec fn heading_meanings(patch: Patch) -> [Meaning] {
+  if patch.tie is some(tie) { [Meaning.tie(tie.size, tie.digest)] } else { [] }
+}
 
-  if lines.size > 0 { all_lines_are_numbered(lines[..lines.size - 1]) }
+spec fn script_meanings(patch: Patch) -> [Meaning] {
+  heading_meanings(patch) + lines_for(patch.operations)
+}
+
+spec fn first_entries(patch: Patch, count: Int) -> [(Int, Meaning)] {
+  require 0 <= count <= patch_meanings(patch).size
+
+  range_list(0, count).map(i => (first_lines(patch)[i], patch_meanings(patch)[i]))
+}
+
+proof fn insert_lines_join(above: [Meaning], operation: Operation, count: Int) {
+  require above.last() is not some(:insert(_)), 1 <= count <= own_lines(operation).size
+  claim if operation is :insert(bytes) {
+    numbered_meanings(above + own_lines(operation)[..count])
+      == numbered_meanings(above)
+        + [(above.size + 1, Meaning.insert(bytes[..min(16 * count, bytes.size)]))]
+  }
+
+  spec lines = above + own_lines(operation)[..count]
+  prove lines[..lines.size - 1] == above + own_lines(operation)[..count - 1]
+  if count > 1 { insert_lines_join(above, operation, count - 1) }
+}
+
+proof fn own_lines_are_one_entry(above: [Meaning], operation: Operation) {
+  require not (above.last() is some(:insert(_)) and operation is :insert(_))
+  claim numbered_meanings(above + own_lines(operation))
+    == numbered_meanings(above) + [(above.size + 1, meaning_of(operation))]
+
+  if operation is :insert(_) {
+    insert_lines_join(above, operation, own_lines(operation).size)
+  }
+}
+
+proof fn ends_as_last_operation(operations: [Operation]) {
+  claim (lines_for(operations).last() is some(:insert(_)))
+    == (operations.last() is some(:insert(_)))
+  claim (lines_for(operations).size == 0) == (operations.size == 0)
+  claim lines_for(operations).last() is not some(:blank)
+}
+
+proof fn lines_are_entries(patch: Patch, count: Int) {
+  require 0 <= count <= patch.operations.size
+  claim numbered_meanings(heading_meanings(patch) + lines_for(patch.operations[..count]))
+    == first_entries(patch, patch.heading_size() + count)
+
+  if count > 0 {
+    spec last = count - 1
+    spec earlier = heading_meanings(patch) + lines_for(patch.operations[..last])
+    spec above = earlier + layout.gap_above(patch.operations, last)
+    lines_are_entries(patch, last)
+    ends_as_last_operation(patch.operations[..last])
+    blanks_are_not_numbered(earlier, layout.gap_above(patch.operations, last))
+    own_lines_are_one_entry(above, patch.operations[last])
+    prove heading_meanings(patch) + lines_for(patch.operations[..count])
+      == above + own_lines(patch.operations[last])
+    prove first_entries(patch, patch.heading_size() + count)
+      == first_entries(patch, patch.heading_size() + last)
+        + [(above.size + 1, meaning_of(patch.operations[last]))]
+  }
 }
 
 // Whether the lines end with LF, and each is empty or starts with a #.
@@ -137,54 +211,56 @@ proof fn blanks_are_not_numbered(lines: [Meaning], blanks: [Meaning]) {
 proof fn script_splits(patch: Patch, notes: [u8]) {
   require is_notes(notes)
   claim lines_of(script_text(patch) + notes)
-    == heading_lines(patch.tie) + line_texts(patch.operations) + notes.parts('\n')
+    == heading_lines(patch.tie) + line_texts(lines_for(patch.operations)) + notes.parts('\n')
 
-  script_writer.heading_then_rest(patch.tie, operations_text(patch.operations) + notes)
-  script_writer.lines_then_rest(patch.operations, notes)
-  script_starts_with_letter(patch.operations)
-  script_writer.script_has_no_cr(patch.operations)
+  spec lines = lines_for(patch.operations)
+  script_writer.heading_then_rest(patch.tie, lines_text(lines) + notes)
+  script_writer.lines_then_rest(lines, notes)
+  script_starts_with_ascii(lines)
+  script_writer.script_has_no_cr(lines)
   splits_at_line_feeds(script_text(patch) + notes)
 }
 
 proof fn lines_mean_patch(patch: Patch) {
-  claim (heading_lines(patch.tie) + line_texts(patch.operations)).map(line_meaning)
-    == patch_meanings(patch)
+  claim (heading_lines(patch.tie) + line_texts(lines_for(patch.operations))).map(line_meaning)
+    == script_meanings(patch)
 
-  spec operations = patch.operations
+  spec lines = lines_for(patch.operations)
   if patch.tie is some(tie) { line_means_tie(tie) }
-  prove every i in 0..operations.size {
-    line_meaning(line_texts(operations)[i]) == meaning_of(operations[i])
-  } by {
-    line_means_operation(operations[i], total_length(operations[..i]))
+  all_are_laid_out(patch.operations)
+  prove every i in 0..lines.size { line_meaning(line_texts(lines)[i]) == lines[i] } by {
+    line_reads_back(lines[i], total_length(lines[..i]))
   }
 }
 
 proof fn tie_is_in_place(patch: Patch, blanks: [Meaning]) {
   require every line in blanks { line is :blank }
-  claim grammar.in_context(patch_meanings(patch) + blanks) == patch_meanings(patch) + blanks
+  claim grammar.in_context(script_meanings(patch) + blanks) == script_meanings(patch) + blanks
+
+  all_are_laid_out(patch.operations)
 }
 
 proof fn script_means_patch(patch: Patch, notes: [u8]) {
   require is_notes(notes)
   claim meanings(script_text(patch) + notes)
-    == patch_meanings(patch) + notes.parts('\n').map(line_meaning)
+    == script_meanings(patch) + notes.parts('\n').map(line_meaning)
 
   spec blanks = notes.parts('\n').map(line_meaning)
   script_splits(patch, notes)
   lines_mean_patch(patch)
   notes_mean_nothing(notes)
-  prove lines_of(script_text(patch) + notes).map(line_meaning) == patch_meanings(patch) + blanks
+  prove lines_of(script_text(patch) + notes).map(line_meaning) == script_meanings(patch) + blanks
   tie_is_in_place(patch, blanks)
 }
 
 proof fn entries_settle_script(back: Script, patch: Patch) {
-  require entries(back.patch, back.line_numbers) == numbered_meanings(patch_meanings(patch))
-  claim back.patch == patch and every i, line_number in back.line_numbers { line_number == i + 1 }
+  require entries(back.patch, back.line_numbers) == numbered_meanings(script_meanings(patch))
+  claim back.patch == patch and back.line_numbers == first_lines(patch)
 
-  all_lines_are_numbered(patch_meanings(patch))
+  lines_are_entries(patch, patch.operations.size)
   prove every i in 0..back.line_numbers.size {
-    entries(back.patch, back.line_numbers)[i] == (i + 1, patch_meanings(patch)[i])
-      and back.line_numbers[i] == i + 1
+    entries(back.patch, back.line_numbers)[i] == (first_lines(patch)[i], patch_meanings(patch)[i])
+      and back.line_numbers[i] == first_lines(patch)[i]
       and patch_meanings(back.patch)[i] == patch_meanings(patch)[i]
   }
 }
@@ -213,11 +289,12 @@ proof fn same_entries_same_script(first: Script, second: Script) {
 proof fn read_with_notes(text: Text, patch: Patch, notes: [u8]) {
   require text.bytes == script_text(patch) + notes, is_notes(notes)
   claim read(text).patch == patch
-  claim every i, line_number in read(text).line_numbers { line_number == i + 1 }
+  claim read(text).line_numbers == first_lines(patch)
 
   script_means_patch(patch, notes)
   notes_mean_nothing(notes)
-  blanks_are_not_numbered(patch_meanings(patch), notes.parts('\n').map(line_meaning))
+  all_are_laid_out(patch.operations)
+  blanks_are_not_numbered(script_meanings(patch), notes.parts('\n').map(line_meaning))
   prove not meanings(text).has(:invalid)
   entries_settle_script(read(text), patch)
 }
@@ -237,7 +314,9 @@ proof fn accepted_with_notes(text: Text, patch: Patch, notes: [u8], old_file: Li
 
 proof fn script_has_comment(operations: [Operation]) {
   require operations.size > 0
-  claim operations_text(operations).has('#')
+  claim lines_text(lines_for(operations)).has('#')
+
+  ends_as_last_operation(operations)
 }
 
 proof fn same_lines(text: [u8], ending: [u8]) {

@@ -25,8 +25,40 @@ proof fn only_blanks_have_no_entries(lines: [Meaning]) {
   if lines.size > 0 { only_blanks_have_no_entries(lines[..lines.size - 1]) }
 }
 
-proof fn entry_is_added(before: Patch, after: Patch, line_numbers: [Int], entry: (Int, Meaning)) {
+// `lines` ends with the line that was just read.
+proof fn entry_is_added(before: Patch, after: Patch, line_numbers: [LineNumber], lines: [Meaning]) {
+  require lines.size > 0, line_numbers.size == patch_meanings(before).size
+  require entries(before, line_numbers) == numbered_meanings(lines[..lines.size - 1])
+  require patch_meanings(after) == patch_meanings(before) + [lines[lines.size - 1]]
+  require not (lines[lines.size - 1] is :insert(_)
+    and lines.get(lines.size - 2) is some(above)
+    and above is not :blank
+    and before.operations.last() is some(:insert(_)))
+  claim entries(after, line_numbers + [lines.size]) == numbered_meanings(lines)
+
+  prove entries(after, line_numbers + [lines.size])
+    == entries(before, line_numbers) + [(lines.size, lines[lines.size - 1])]
+}
+
+proof fn entry_is_extended(
+  before: Patch,
+  after: Patch,
+  line_numbers: [LineNumber],
+  lines: [Meaning],
+) {
+  require lines.size > 1, lines[lines.size - 2] is not :blank
   require line_numbers.size == patch_meanings(before).size
-  require patch_meanings(after) == patch_meanings(before) + [entry.1]
-  claim entries(after, line_numbers + [entry.0]) == entries(before, line_numbers) + [entry]
+  require entries(before, line_numbers) == numbered_meanings(lines[..lines.size - 1])
+  require after.tie == before.tie
+  require lines[lines.size - 1] is :insert(more)
+    and is_extended(before.operations, more, after.operations)
+  claim entries(after, line_numbers) == numbered_meanings(lines)
+}
+
+spec fn is_extended(before: [Operation], more: [u8], after: [Operation]) -> Bool {
+  after.size == before.size
+    and before.last() is some(:insert(bytes))
+    and after.last() is some(:insert(joined))
+    and joined == bytes + more
+    and after[..after.size - 1] == before[..before.size - 1]
 }
