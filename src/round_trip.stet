@@ -72,6 +72,23 @@ pub proof fn rebuilds_same_file(patch: Patch, old_file: [u8]) {
   script_reads_back(patch)
 }
 
+// No insert line that's printed or opened in the editor has more than 16 bytes.
+pub proof fn insert_lines_are_short(patch: Patch) {
+  claim has_short_inserts(for_printing(patch)) and has_short_inserts(for_editor(patch))
+
+  prove is_notes(help.bytes)
+
+  short_with_notes(patch, help.bytes)
+  short_with_notes(patch, empty_note.bytes)
+  short_with_notes(patch, [])
+}
+
+spec fn has_short_inserts(text: [u8]) -> Bool {
+  every line in meanings(text) {
+    if line is :insert(bytes) { bytes.size <= 16 }
+  }
+}
+
 // Each copy or insert line's offset is where that line's bytes really land in the new file.
 pub proof fn offsets_are_positions(patch: Patch, old_file: [u8], index: Int) {
   spec text = write(patch)
@@ -101,6 +118,34 @@ pub proof fn builds_what_lines_say(text: [u8], old_file: [u8]) {
   if read(text) returns script and script.patch.build(old_file) returns pieces {
     pieces_are_lines(script.patch, pieces, meanings(text), old_file)
   }
+}
+
+// Two scripts that differ only in how some inserted bytes are spread over lines, with or without
+// blank lines among them, give the same new file. If one is refused, so is the other.
+pub proof fn spreading_is_ignored(
+  first: [u8],
+  second: [u8],
+  old_file: List<u8>,
+  above: [Meaning],
+  one_way: [Meaning],
+  other_way: [Meaning],
+  below: [Meaning],
+) {
+  require meanings(first) == above + one_way + below, meanings(second) == above + other_way + below
+  require every line in one_way + other_way { line is :insert(_) | :blank }
+  require new_file_of(one_way, old_file) == new_file_of(other_way, old_file)
+  claim (grammar.refused_line(first, old_file) is none)
+    == (grammar.refused_line(second, old_file) is none)
+  claim if read(first) returns one
+      and read(second) returns other
+      and one.patch.build(old_file) returns pieces
+      and other.patch.build(old_file) returns other_pieces {
+    pieces.flat_map(piece => piece) == other_pieces.flat_map(piece => piece)
+  }
+
+  builds_what_lines_say(first, old_file)
+  builds_what_lines_say(second, old_file)
+  prove new_file_of(meanings(first), old_file) == new_file_of(meanings(second), old_file)
 }
 
 spec fn new_file_of(lines: [Meaning], old_file: [u8]) -> [u8] {

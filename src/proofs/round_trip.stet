@@ -253,6 +253,15 @@ proof fn script_means_patch(patch: Patch, notes: [u8]) {
   tie_is_in_place(patch, blanks)
 }
 
+proof fn short_with_notes(patch: Patch, notes: [u8]) {
+  require is_notes(notes)
+  claim has_short_inserts(script_text(patch) + notes)
+
+  script_means_patch(patch, notes)
+  notes_mean_nothing(notes)
+  all_are_laid_out(patch.operations)
+}
+
 proof fn entries_settle_script(back: Script, patch: Patch) {
   require entries(back.patch, back.line_numbers) == numbered_meanings(script_meanings(patch))
   claim back.patch == patch and back.line_numbers == first_lines(patch)
