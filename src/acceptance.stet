@@ -29,6 +29,12 @@ pub fn accept(text: [u8], old_file: List<u8>?) -> Script {
 
   claim if succeeds { not patch.reads_past_recorded_size(result.patch) }
 
+  // A refusal from either check is passed on as it is, for the command to report.
+  claim after Script.build failed refusal { fails Refusal(passed) and passed == refusal }
+  claim after Script.check_recorded_size failed refusal {
+    fails Refusal(passed) and passed == refusal
+  }
+
   // Nobody empties a patch by accident: that takes a script with a comment or an `old` line.
   claim if succeeds {
     result.patch.operations.size > 0 or result.patch.tie is not none or text.has('#')

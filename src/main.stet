@@ -237,6 +237,13 @@ fn edit_patch(patch_path: Path, old_path: Path?) {
   claim after accept returned _ { file_changes.Snapshot.replace_if_unchanged called }
   claim if succeeds { file_changes.Snapshot.replace_if_unchanged returned _ }
 
+  // Each refusal is reported here, or else passed on for main to report.
+  claim after Script.build failed refusal {
+    say(refusal.message()) called or fails Refusal(passed) and passed == refusal
+  }
+
+  claim after Script.check_recorded_size failed refusal { say(refusal.message()) called }
+
   // A refused or canceled edit doesn't touch the patch.
   claim if fails editor.NoEdit(_) { file_changes.Snapshot.replace_if_unchanged never called }
 
