@@ -76,8 +76,7 @@ pub proof fn rebuilds_same_file(patch: Patch, old_file: [u8]) {
 pub proof fn insert_lines_are_short(patch: Patch) {
   claim has_short_inserts(for_printing(patch)) and has_short_inserts(for_editor(patch))
 
-  prove is_notes(help.bytes)
-
+  // The script is followed by the help, the note for an empty patch, or nothing.
   short_with_notes(patch, help.bytes)
   short_with_notes(patch, empty_note.bytes)
   short_with_notes(patch, [])
@@ -145,7 +144,6 @@ pub proof fn spreading_is_ignored(
 
   builds_what_lines_say(first, old_file)
   builds_what_lines_say(second, old_file)
-  prove new_file_of(meanings(first), old_file) == new_file_of(meanings(second), old_file)
 }
 
 spec fn new_file_of(lines: [Meaning], old_file: [u8]) -> [u8] {

@@ -58,9 +58,7 @@ pub fn Script.of(take patch: Patch) -> Script {
   var line_numbers = List<LineNumber>.filled(patch.heading_size(), 1)
   var lines_before: LineNumber = patch.heading_size()
   for i, operation in patch.operations {
-    invariant line_numbers == layout.first_lines(patch)[..patch.heading_size() + i]
     invariant lines_before == patch.heading_size() + layout.lines_for(patch.operations[..i]).size
-    invariant 0 <= lines_before <= 1 + i * (1 << 56)
 
     if layout.is_set_apart(patch.operations, i) { lines_before += 1 }
     line_numbers.push(lines_before + 1)

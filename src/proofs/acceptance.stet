@@ -47,9 +47,6 @@ proof fn tie_has_only_old_line(script: Script, lines: [Meaning]) {
   }
 
   entries_are_lines(lines)
-  prove every i, entry in numbered_meanings(lines) {
-    if entry.1 is :tie(_, _) { i == 0 and script.patch.tie is not none }
-  }
 }
 
 proof fn entries_are_lines(lines: [Meaning]) {

@@ -24,7 +24,6 @@ proof fn pieces_are_lines(patch: Patch, pieces: [[u8]], lines: [Meaning], old_fi
   spec listed = numbered_meanings(lines)
   spec heading = patch.heading_size()
   entries_give_same_file(lines, old_file)
-  prove every i in 0..listed.size { listed[i].1 == patch_meanings(patch)[i] }
   flat_map_same(pieces, piece => piece, listed[heading..], entry => bytes_from(entry.1, old_file))
   prove file_of_entries(listed, old_file) == file_of_entries(listed[heading..], old_file)
 }
@@ -35,7 +34,6 @@ proof fn pieces_are_written_lines(patch: Patch, pieces: [[u8]], old_file: [u8]) 
 
   spec no_notes: [u8] = []
   script_means_patch(patch, no_notes)
-  notes_mean_nothing(no_notes)
   blanks_are_not_numbered(script_meanings(patch), no_notes.parts('\n').map(line_meaning))
   lines_are_entries(patch, patch.operations.size)
   pieces_are_lines(patch, pieces, meanings(script_text(patch)), old_file)
@@ -48,12 +46,6 @@ proof fn line_follows_those_above(lines: [Meaning], old_file: [u8], index: Int) 
     bytes_from(lines[index], old_file),
     new_file_of(lines[..index], old_file).size,
   )
-
-  prove lines == lines[..index] + [lines[index]] + lines[index + 1..]
-  prove new_file_of(lines, old_file)
-    == new_file_of(lines[..index], old_file)
-      + bytes_from(lines[index], old_file)
-      + new_file_of(lines[index + 1..], old_file)
 }
 
 proof fn comment_counts_bytes_above(text: Text, patch: Patch, old_file: [u8], index: Int) {

@@ -142,8 +142,6 @@ proof fn insert_lines_join(above: [Meaning], operation: Operation, count: Int) {
         + [(above.size + 1, Meaning.insert(bytes[..min(16 * count, bytes.size)]))]
   }
 
-  spec lines = above + own_lines(operation)[..count]
-  prove lines[..lines.size - 1] == above + own_lines(operation)[..count - 1]
   if count > 1 { insert_lines_join(above, operation, count - 1) }
 }
 
@@ -249,7 +247,6 @@ proof fn script_means_patch(patch: Patch, notes: [u8]) {
   script_splits(patch, notes)
   lines_mean_patch(patch)
   notes_mean_nothing(notes)
-  prove lines_of(script_text(patch) + notes).map(line_meaning) == script_meanings(patch) + blanks
   tie_is_in_place(patch, blanks)
 }
 

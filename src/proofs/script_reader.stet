@@ -35,9 +35,6 @@ proof fn entry_is_added(before: Patch, after: Patch, line_numbers: [LineNumber],
     and above is not :blank
     and before.operations.last() is some(:insert(_)))
   claim entries(after, line_numbers + [lines.size]) == numbered_meanings(lines)
-
-  prove entries(after, line_numbers + [lines.size])
-    == entries(before, line_numbers) + [(lines.size, lines[lines.size - 1])]
 }
 
 proof fn entry_is_extended(

@@ -9,8 +9,6 @@ proof fn line_is_added(above: [Meaning], operation: Operation, line: Int) {
       + ['\n']
 
   lines_have_length(operation, line)
-  prove (above + own_lines(operation)[..line + 1])[..above.size + line]
-    == above + own_lines(operation)[..line]
 }
 
 proof fn lines_have_length(operation: Operation, count: Int) {
@@ -74,8 +72,5 @@ proof fn statement_is_plain(line: Meaning) {
 pub proof fn script_has_no_cr(lines: [Meaning]) {
   claim not lines_text(lines).has('\r')
 
-  if lines.last() is some(last) {
-    line_has_comment(last, total_length(lines[..lines.size - 1]))
-    script_has_no_cr(lines[..lines.size - 1])
-  }
+  if lines.last() is some(last) { script_has_no_cr(lines[..lines.size - 1]) }
 }
