@@ -44,6 +44,19 @@ about 550 MB of memory.
 two hex digits for each byte, and spaces between bytes are optional. Blank lines, and all that
 follows a `#` on its line, are ignored. A line ends with LF, CR LF or CR.
 
+An insert of more than 16 bytes is printed on several lines, 16 bytes to a line, with what's left on
+the last. Each line's offset is that of its own first byte, and every line counts in line numbers.
+
+    insert 54 68 65 20 71 75 69 63 6b 20 62 72 6f 77 6e 20 # offset 0
+    insert 66 6f 78                 # offset 16
+    # a separate insert
+    insert 21                       # offset 19
+
+Insert lines with no line between them are saved as one insert, so the extra lines don't make the
+patch any bigger. You can type any number of whole bytes on a line. A blank line or a comment line
+keeps two inserts apart, so a patch that has two in a row is printed with `# a separate insert`
+between them. Either way, the new file is the same.
+
 `old SIZE SHA256` ties the patch to its old file, and every command refuses an `--old` file with
 another size or hash. The refusal gives that file's own, so you can retie the patch on purpose. Without
 `--old`, copies are checked against SIZE. `diff` writes the line, and you can type, change or delete
@@ -70,19 +83,25 @@ bytes of its SHA-256. The number of operations and the operations follow as abov
   unless the patch is refused for a wrong old file or a copy past the end. This rests on one check at
   run time: each patch that's read is encoded again, and refused if that differs. It's proved that no
   patch that the tool writes fails that check.
-- Each offset comment that's written is the sum of the lengths before it, and is where that
-  operation's bytes land in the new file.
+- Each offset comment that's written is the sum of the lengths on the lines before it, and is where
+  that line's bytes land in the new file.
+- An insert is written 16 bytes to a line, counted from its start. No insert line that's written has
+  more, whether it's printed or opened in the editor. A refused script reopens as it was typed.
+- The new file is the bytes of each line in turn. How inserted bytes are spread over lines makes no
+  difference to it, or to whether the script is refused for a given old file.
 - What a comment says, including an offset that you type, makes no difference to a script's
   operations, or to the line that it's refused for.
 - A script with LF endings reads the same if an editor changes them all to CR LF, or to CR.
 - A script is accepted, as exactly the tie and operations on its lines, unless it's blank, has an
   invalid line, is tied to another file than `--old`, or has a copy that reads past the end. Without
   `--old`, the end is the recorded size, if there is one. A refusal names the first invalid line, or
-  else the `old` line of a wrong file, or else the first such copy's line.
+  else the `old` line of a wrong file, or else the first such copy's line. Insert lines are joined
+  just when there's no line between them.
 - A blank script never replaces a patch. Only a script with a comment or an `old` line in it can give
   an empty patch.
 - Building fails just when the old file is wrong or a copy reads past its end, and names the `old`
-  line, or else the first such copy's. Otherwise each operation gives exactly its bytes.
+  line, or else the first such copy's, as `show` prints them. Otherwise each operation gives exactly
+  its bytes.
 
 **Proved,** of the commands:
 - Each gets the files that the command line names, exits with 0 just when it worked, and reports each
@@ -112,9 +131,9 @@ program swapping `--out` for an input after it was checked. If Ctrl-C or another
 after the editor closes, but before the script is saved or kept, that edit is lost.
 
 **Only tested:** that `diff` finishes, follows its three rules, and is quick on large files; that a
-command doesn't give up for no reason, other than over the script; which of 1 and 2 it exits with;
-the reason that's given for an invalid line, and the wording of other messages; the answers to "edit
-it again?"; that you're told where a failed editor left its file; removing an earlier kept script;
-two edits at once; the reported size and SHA-256; that /dev/stdin and /dev/stdout lead to what's
-redirected; that a kept script survives a power loss; and that a signal, a crash or a failing disk
-leaves the earlier file or the whole new one.
+long insert is quick to show and compile; that a command doesn't give up for no reason, other than
+over the script; which of 1 and 2 it exits with; the reason that's given for an invalid line, and the
+wording of other messages; the answers to "edit it again?"; that you're told where a failed editor
+left its file; removing an earlier kept script; two edits at once; the reported size and SHA-256;
+that /dev/stdin and /dev/stdout lead to what's redirected; that a kept script survives a power loss;
+and that a signal, a crash or a failing disk leaves the earlier file or the whole new one.
