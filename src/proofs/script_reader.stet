@@ -27,7 +27,7 @@ proof fn only_blanks_have_no_entries(lines: [Meaning]) {
 
 // `lines` ends with the line that was just read.
 proof fn entry_is_added(before: Patch, after: Patch, line_numbers: [LineNumber], lines: [Meaning]) {
-  require lines.size > 0, line_numbers.size == patch_meanings(before).size
+  require 0 < lines.size <= Size.max_items() + 1, line_numbers.size == patch_meanings(before).size
   require entries(before, line_numbers) == numbered_meanings(lines[..lines.size - 1])
   require patch_meanings(after) == patch_meanings(before) + [lines[lines.size - 1]]
   require not (lines[lines.size - 1] is :insert(_)
