@@ -75,65 +75,71 @@ bytes of its SHA-256. The number of operations and the operations follow as abov
 ## How sure is it?
 
 **Proved,** for every patch and script:
-- A patch that `diff` makes is tied to the old file, and builds exactly the new file from it. That it
-  picks its operations by the three rules is only tested.
+- A patch that `diff` makes is tied to the old file, and builds exactly the new file from it.
 - A tied patch never builds from an old file with another size or SHA-256.
-- A patch, tied or not, that's written as a script and read back is the same file, byte for byte, and
-  builds the same new file. That includes the text that the editor opens and the text that's printed,
-  unless the patch is refused for a wrong old file or a copy past the end. This rests on one check at
-  run time: each patch that's read is encoded again, and refused if that differs. It's proved that no
-  patch that the tool writes fails that check.
-- Each offset comment that's written is the sum of the lengths on the lines before it, and is where
-  that line's bytes land in the new file.
-- An insert is written 16 bytes to a line, counted from its start. No insert line that's written has
-  more, whether it's printed or opened in the editor. A refused script reopens as it was typed.
-- The new file is the bytes of each line in turn. How inserted bytes are spread over lines makes no
+- A patch that's turned into a script and back is the same, byte for byte, and builds the same new
+  file. That holds whether the script is printed or opened in the editor, unless it's refused for a
+  wrong old file or a copy past the end. It rests on one check that's made on every read: a patch is
+  refused unless it's encoded just as the tool would write it. The tool's own patches always pass.
+- Each offset that the tool writes is the sum of the lengths on the lines before it, and is where that
+  line's bytes land in the new file.
+- The tool writes an insert 16 bytes to a line, counted from its start, and never more. A refused
+  script isn't laid out again: it reopens as you typed it, with the same lines and offsets.
+- Insert lines are joined just when there's no line between them.
+- The new file is the bytes of each line in turn. How you spread inserted bytes over lines makes no
   difference to it, or to whether the script is refused for a given old file.
 - What a comment says, including an offset that you type, makes no difference to a script's
   operations, or to the line that it's refused for.
 - A script with LF endings reads the same if an editor changes them all to CR LF, or to CR.
-- A script is accepted, as exactly the tie and operations on its lines, unless it's blank, has an
-  invalid line, is tied to another file than `--old`, or has a copy that reads past the end. Without
-  `--old`, the end is the recorded size, if there is one. A refusal names the first invalid line, or
-  else the `old` line of a wrong file, or else the first such copy's line. Insert lines are joined
-  just when there's no line between them.
-- A blank script never replaces a patch. Only a script with a comment or an `old` line in it can give
-  an empty patch.
-- Building fails just when the old file is wrong or a copy reads past its end, and names the `old`
-  line, or else the first such copy's, as `show` prints them. Otherwise each operation gives exactly
-  its bytes.
+- A blank script is refused, so it never replaces a patch. Only a script with a comment or an `old`
+  line in it can give a patch with no operations.
+- Any other script is refused just for these faults. The refusal names one line, in this order:
+  1. the first invalid line
+  2. the `old` line, if the `--old` file has another size or SHA-256
+  3. the first copy that reads past the end of the `--old` file, or without one, past any recorded size
+- A script that's accepted gives exactly the `old` line and the operations that you typed.
+- Building from a patch file is refused just for faults 2 and 3, and names the line that `show` prints.
 
 **Proved,** of the commands:
-- Each gets the files that the command line names, exits with 0 just when it worked, and reports each
-  refused line by its number.
-- `edit` opens the patch's script, and judges the text that the editor saved against the `--old` file.
-  `compile` does the same with its source. Each tries to save a script just when it's accepted, saves
-  exactly its tie and operations, and then prints the script of the patch that it saved. `compile`
-  leaves that out just when it finds that `--out` is /dev/stdout, under any name.
-- `diff` saves the patch that it made from the two files, and prints its script as `compile` does.
-- Once `edit` has saved a change to the patch, it says so, before it prints the script.
-- A refused or canceled `edit` doesn't write to the patch. Unless the patch is then saved, each script
-  that the editor hands back, if it isn't blank, is kept in a synced file whose name you're told, or
-  else is printed.
-- `build` saves the bytes that the patch gives for the `--old` file, all of them and in order. `show`
-  prints the patch's script, and writes no file. It exits with 0 only if the patch builds from the
-  `--old` file, or without one, if the copies fit any recorded size.
-- `diff`, `compile` and `build` save only after finding that `--out` isn't a file that they read,
-  which for `compile -` is /dev/stdin.
+- Each uses the files that you name, and exits with 0 just when it worked. If it refuses a line, it
+  tells you that line's number.
+- `edit` opens the patch's script. It checks what you save against any `--old` file, and `compile` does
+  the same with the script that it's given. Both try to save the patch just when the script is accepted.
+- `diff` saves the patch that it made from the two files.
+- After saving, those three print the script of the patch that they saved. `compile` and `diff` leave
+  that out just when they find that `--out` is standard output.
+- If `edit` has saved a change to the patch, it says so before it prints the script.
+- A refused or canceled `edit` doesn't write to the patch.
+- If your edit is refused for one of those faults, or can't be saved, your script is written to a
+  temporary file and you're told its name. If that fails, the script is printed. That the file is still
+  there afterwards is only tested, and an edit keeps only its latest such script.
+- `build` saves the bytes that the patch gives for the `--old` file, all of them and in order.
+- `show` prints the patch's script, and writes no file. It exits with 0 only if the patch has neither
+  fault 2 nor fault 3.
+- `diff`, `compile` and `build` save only after finding that `--out` isn't a file that they read. For
+  `compile -`, that includes standard input.
 - No index, sum or conversion in the tool's own code can go out of range, but for two indexes in
-  `diff`'s suffix sort. Those are checked on every call, and would stop it before it saved anything.
+  `diff`'s search. Those are checked on every call, and would stop it before it saved anything.
 
-**Where the proofs stop.** They end at the calls to Stet's library, and trust it to parse the command
-line, run the editor, read and replace files, work out a SHA-256, and notice that a patch has changed.
-The two lines that hand a new file's pieces to the library are only tested, and so is the one that
-joins a kept script's folder and name. The proofs don't cover running out of memory, or another
-program swapping `--out` for an input after it was checked. If Ctrl-C or another signal ends the tool
-after the editor closes, but before the script is saved or kept, that edit is lost.
+**Where the proofs stop:**
+- They trust Stet's library to parse the command line, run the editor, read and replace files, work out
+  a SHA-256, and notice that a patch has changed. Bytes that your editor saves and that aren't UTF-8
+  become U+FFFD before the tool sees them.
+- They don't cover running out of memory, or another program swapping `--out` for an input after it
+  was checked.
+- If Ctrl-C or another signal ends the tool after the editor closes, but before the script is saved or
+  kept, that edit is lost.
 
-**Only tested:** that `diff` finishes, follows its three rules, and is quick on large files; that a
-long insert is quick to show and compile; that a command doesn't give up for no reason, other than
-over the script; which of 1 and 2 it exits with; the reason that's given for an invalid line, and the
-wording of other messages; the answers to "edit it again?"; that you're told where a failed editor
-left its file; removing an earlier kept script; two edits at once; the reported size and SHA-256;
-that /dev/stdin and /dev/stdout lead to what's redirected; that a kept script survives a power loss;
-and that a signal, a crash or a failing disk leaves the earlier file or the whole new one.
+**Only tested:**
+- That `diff` finishes and picks its operations by the three rules.
+- Speed: that `diff` is quick on 16 MB files, and that a 16 MB insert is quick to show and compile.
+- That a command doesn't give up over a file that it could have read or written, and which of 1 and 2
+  it exits with.
+- What messages say, apart from a refusal's line number. That includes the reason for an invalid line,
+  and each size and SHA-256 that's reported.
+- The answers to "edit it again?", two edits at once, and that you're told where a failed editor left
+  its file.
+- That a kept script has the name that you're told, and survives a power loss.
+- The last step of `build`, which hands the new file's bytes to the library to write.
+- That the tool can tell which files standard input and output are redirected to.
+- That a signal, a crash or a failing disk leaves the earlier file or the whole new one.
