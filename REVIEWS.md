@@ -69,3 +69,47 @@ Each of these was seen. The first four are rules or gaps that NOTES.md or README
 
 A signal just after the editor closes loses the edit, and a comment hides any operation in it. Both
 were seen, and the owner has already settled them.
+
+## 2027-01-07, second review, of commit 9a752f3
+No new bug was found. The code hasn't changed since the review above, so its two bugs are still open.
+
+### What was tried
+This review looked where the first one didn't.
+- A failing disk: 1,995 runs of `edit`, `compile`, `diff` and `build`, each with one system call made to
+  fail. None left part of a file, lost a saved edit, or exited with 0 for a wrong result.
+- Running out of memory, under 46 limits. The tool stops with exit code 102 and says why. The patch was
+  unchanged or already saved, and no edit was lost. A limit on file size gave exit code 2.
+- Read-only files and folders, another user's files, hard links, named pipes, pipes that don't block,
+  `..` in `--out`, and 18 odd values of TMPDIR.
+- 25 sessions on a terminal, most in vim or ed: Ctrl-Z, Ctrl-C inside the editor, a closed terminal, and
+  each way out of a second try. Later runs left kept scripts alone. Of 12 edits at once, one was saved
+  and 11 were kept.
+- Ten more kinds of 16 MB pairs, through `diff`, `compile`, `edit` and `build`. Some were made to be hard
+  to sort, and two gave 3.7 million operations. All came back the same, and `diff` took at most 7.5 s
+  and 546 MB. A 1 GB insert, whose script has 4.6 GB, also came back the same.
+- Not tried: a real power loss, a real device as `--out`, and any system but Linux.
+
+### For the owner to decide
+Each of these was seen. The ones that could cost the most are first.
+- **Should a patch have a checksum of its own?** Of the 408 ways to flip one bit in README.md's
+  fix.patch, 20 still build, with exit code 0. Each bit of an inserted byte is among them. The tie
+  guards only the old file, so a patch that's damaged on its way gives a wrong image, and only the
+  reported SHA-256 shows it.
+- **Should `edit` warn when the editor returns at once?** With an editor that goes into the background,
+  as `code` does without `--wait`, it says "nothing was changed" and exits with 0. What the user saves
+  afterwards never reaches the patch. README.md doesn't say that the editor has to wait.
+- **Should `edit` name the editor's file if it's stopped?** Save in vim with `:w`, and then close the
+  terminal or send the tool SIGTERM. The edit survives as `tmp-…-draft.txt` in the temporary folder, but
+  nothing says so. It's the same if memory runs out while that file is read back.
+- **Should a failed save say that the file may have been replaced?** If the folder's sync fails after
+  the rename, all four commands that save exit with 2 and "the system reported an error". The file has
+  its new contents by then, but `edit` says only that the script is kept.
+- **Should Ctrl-C during `build` remove the unfinished file?** It left a hidden `.NAME.….saving~` of
+  2 GB beside `--out`. That stays until something is saved under the same name.
+- **Should `edit` check that it can save before it opens the editor?** A read-only patch is refused only
+  after the work is done, and the script is kept. So is a patch directly in /tmp that has a second hard
+  link, which Stet's library won't replace in case it was planted.
+- **Should one pipe be refused as both inputs?** `cat old.bin | handpatch diff /dev/stdin --old /dev/stdin
+  --out fix.patch` finds nothing left for NEW, saves an empty patch, and exits with 0.
+- **Is an editor that isn't installed "no editor"?** README.md gives exit code 2 for that, and
+  `EDITOR=nosuch` gives 1, as for a canceled edit.
