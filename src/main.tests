@@ -865,3 +865,40 @@ test "diff prints an insert of 32 bytes as two full lines" with scenarios {
       """
   })
 }
+
+const emptied = "handpatch: the script was emptied, so the patch is unchanged\n"
+
+test "deleting every operation cancels an edit, and the script is kept" with scenarios {
+  with_tool(() => {
+    file = each(untied(operations), tied(operations))
+    typed = each("", old_line) + each(script_writer.help, "# never mind")
+    write_file("p", file)
+    write_file("saves/1", typed)
+    edited = run_command(each("edit p", "edit p --old old"), input: "y\n")
+    expect edited.exit_code == 1 and edited.stdout == "" and edited.stderr.ends_with(emptied)
+    expect read_file_bytes("p") == file and read_file("seen/2") is none
+    expect drafts() == [typed] and edited.stderr.contains("your script is kept in drafts/")
+  })
+}
+
+test "a patch with no operations can be left as it is, tied or untied" with scenarios {
+  with_tool(() => {
+    write_file("p", untied([]))
+    expect run_command("edit p").exit_code == 0 and read_file_bytes("p") == untied([])
+    write_file("saves/2", old_line)
+    expect run_command("edit p").exit_code == 0 and read_file_bytes("p") == tied([])
+    write_file("saves/3", script_writer.help)
+    expect run_command("edit p").exit_code == 0 and read_file_bytes("p") == untied([])
+    write_file("saves/4", "")
+    expect run_command("edit p") == CommandResult { exit_code: 1, stderr: emptied }
+    expect drafts().is_empty()
+  })
+}
+
+test "compile replaces a patch by an empty one" with scenarios {
+  with_tool(() => {
+    expect run_command("compile - --out p", input: "# insert 68 69\n")
+      == CommandResult { stdout: "# no operations\n", stderr: unchecked }
+    expect read_file_bytes("p") == untied([])
+  })
+}
