@@ -233,6 +233,15 @@ fn edit_patch(patch_path: Path, old_path: Path?) {
       and bytes == patch_file.file_bytes(accepted.patch)
   }
 
+  // Whatever was typed, a patch that had operations is never replaced by one with none.
+  claim before file_changes.Snapshot.replace_if_unchanged(snapshot, _, bytes) {
+    last patch_file.decode(file) returned opened
+      and snapshot.bytes == some(file)
+      and last accept returned accepted
+      and bytes == patch_file.file_bytes(accepted.patch)
+      and (opened.operations.size == 0 or accepted.patch.operations.size > 0)
+  }
+
   claim file_changes.snapshot.calls.size <= 1
   claim after accept returned _ { file_changes.Snapshot.replace_if_unchanged called }
   claim if succeeds { file_changes.Snapshot.replace_if_unchanged returned _ }
