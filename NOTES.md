@@ -20,6 +20,7 @@ None.
 11. A tied patch never builds from an old file with another size or SHA-256.
 12. No insert line that the tool lays out has more than 16 bytes.
 13. How I spread inserted bytes over lines makes no difference to the new file.
+14. `edit` never takes all of my patch's operations away.
 
 ## Other rules
 - Without `--old`, an untied patch's copies can't be checked. It's saved, with a message that says so.
@@ -44,10 +45,12 @@ None.
 - A blank script is refused, and cancels an edit. It's blank if it has only white space, in Unicode's
   sense, and byte-order marks. One with only comments or an `old` line is an empty patch, which is
   printed as `# no operations`, after any `old` line.
+- Only a script that's accepted cancels an edit by having no operations. One whose `old` line is wrong
+  is refused like any other, and can be edited again. An empty copy or insert counts as an operation.
 - A refused script is opened again as it was typed, with its offsets untouched. Enter means yes at
   that question, and the end of the input means no.
-- Only the latest refused script of an edit is kept, and it's removed once a later try is saved. If it
-  can't be kept, it's printed. To carry on from it later, use `compile`.
+- Only the latest refused script of an edit is kept, and it's removed once a later try is saved. It
+  stays if a later try cancels. If it can't be kept, it's printed. To carry on from it, use `compile`.
 - Bytes that the editor saves and that aren't UTF-8 become U+FFFD in a script that's kept or reopened.
 - If the editor exits with an error, as with vim's `:cq`, the edit is canceled. Anything that it saved
   is kept in a temporary file.

@@ -17,6 +17,10 @@ With `--old`, any command checks the patch by building the new file, and reports
 SHA-256. `diff`, `edit` and `compile` print the script with its new offsets. If an edit is refused,
 the patch stays as it was, your script is kept in a temporary file, and you can edit it again.
 
+To cancel an edit, delete every operation, with or without the `old` line and the help. The patch stays
+as it was, and your script is kept unless it's blank. If the patch had no operations, only a blank
+script cancels. To empty a patch on purpose, give `compile` a script with just a comment.
+
 The exit code is 1 if a script or a patch is refused or an edit is canceled. It's 2 for a wrong
 command line, no editor, or a file that can't be read or written. A patch is saved before its script
 is printed, so it stays saved if only the printing fails.
@@ -104,15 +108,17 @@ bytes of its SHA-256. The number of operations and the operations follow as abov
 - Each uses the files that you name, and exits with 0 just when it worked. If it refuses a line, it
   tells you that line's number.
 - `edit` opens the patch's script. It checks what you save against any `--old` file, and `compile` does
-  the same with the script that it's given. Both try to save the patch just when the script is accepted.
+  the same with the script that it's given. Both try to save the patch just when the script is accepted,
+  except that `edit` never replaces a patch that has operations by one with none. It cancels instead.
 - `diff` saves the patch that it made from the two files.
 - After saving, those three print the script of the patch that they saved. `compile` and `diff` leave
   that out just when they find that `--out` is standard output.
 - If `edit` has saved a change to the patch, it says so before it prints the script.
 - A refused or canceled `edit` doesn't write to the patch.
-- If your edit is refused for one of those faults, or can't be saved, your script is written to a
-  temporary file and you're told its name. If that fails, the script is printed. That the file is still
-  there afterwards is only tested, and an edit keeps only its latest such script.
+- If your edit is refused for one of those faults, is canceled for having no operations or can't be
+  saved, your script is written to a temporary file unless it's blank, and you're told its name. If that
+  fails, the script is printed. That the file is still there afterwards is only tested, and an edit
+  keeps only its latest refused script.
 - `build` saves the bytes that the patch gives for the `--old` file, all of them and in order.
 - `show` prints the patch's script, and writes no file. It exits with 0 only if the patch has neither
   fault 2 nor fault 3.

@@ -242,8 +242,19 @@ fn edit_patch(patch_path: Path, old_path: Path?) {
       and (opened.operations.size == 0 or accepted.patch.operations.size > 0)
   }
 
+  // Any other script that's accepted is saved.
+  claim after accept returned accepted {
+    file_changes.Snapshot.replace_if_unchanged called
+      or (accepted.patch.operations.size == 0
+        and fails editor.NoEdit(reason)
+        and reason is :emptied)
+  }
+
+  claim not (accept returned _)
+    or file_changes.Snapshot.replace_if_unchanged called
+    or (last patch_file.decode returned opened and opened.operations.size > 0)
+
   claim file_changes.snapshot.calls.size <= 1
-  claim after accept returned _ { file_changes.Snapshot.replace_if_unchanged called }
   claim if succeeds { file_changes.Snapshot.replace_if_unchanged returned _ }
 
   // Each refusal is reported here, or else passed on for main to report.
@@ -302,7 +313,8 @@ fn edit_patch(patch_path: Path, old_path: Path?) {
   old_file = read_old_file(old_path)
   snapshot = file_changes.snapshot(patch_path)
   original = snapshot.bytes else fail io.error(patch_path, :missing)
-  var text = script_writer.for_editor(patch_file.decode(original)), draft = Draft.new()
+  opened = patch_file.decode(original)
+  var text = script_writer.for_editor(opened), draft = Draft.new()
   loop {
     // A refused script is opened again just as it was typed, so that the line's number still holds.
     text = editor.open(text)
@@ -312,6 +324,13 @@ fn edit_patch(patch_path: Path, old_path: Path?) {
       draft.keep(text)
       if wants_to_edit_again() { continue }
       fail editor.NoEdit.refused
+    }
+
+    if accepted.patch.operations.is_empty() and not opened.operations.is_empty() {
+      // This gets a file of its own, so that it doesn't replace the work of a refused try.
+      var emptied = Draft.new()
+      emptied.keep(text)
+      fail editor.NoEdit.emptied
     }
 
     edited = patch_file.encode(accepted.patch)

@@ -341,7 +341,7 @@ test "a refused script is printed if the disk has no room for it" with scenarios
   })
 }
 
-test "emptying the script cancels, but one with only comments is an empty patch" with scenarios {
+test "a blank script cancels an edit, and isn't kept" with scenarios {
   with_tool(() => {
     write_file("saves/1", each(blank_scripts))
     expect run_command("edit p") == CommandResult {
@@ -349,11 +349,7 @@ test "emptying the script cancels, but one with only comments is an empty patch"
       stderr: "handpatch: the script was emptied, so the patch is unchanged\n",
     }
 
-    expect is_unchanged()
-
-    write_file("saves/2", script_writer.help)
-    expect run_command("edit p").exit_code == 0
-    expect read_file_bytes("p") == untied([])
+    expect is_unchanged() and drafts().is_empty()
   })
 }
 
@@ -420,7 +416,7 @@ test "giving up after two tries keeps just the latest script" with scenarios {
 }
 
 // What the user does on one visit to the editor.
-type Visit = saves_good | saves_past_end | saves_mistake | empties
+type Visit = saves_good | saves_past_end | saves_mistake | empties | leaves_comments
 type Visits = List<Visit> where it.size <= 5
 
 // Each visit's text is different, so that one can't pass for another.
@@ -430,12 +426,13 @@ fn Visit.text(self, number: Int) -> Text {
     :saves_past_end => "\n".repeat(number) + "copy 14 1\n"
     :saves_mistake => "\n".repeat(number) + "paste\n"
     :empties => " ".repeat(number)
+    :leaves_comments => "# copy {number} 1\n"
   }
 }
 
 test "a session of several tries matches a model" (first: Visit, later: Visits) with scenarios {
   visits = [first] + later
-  ending = visits.find_where(visit => visit is :saves_good | :empties)
+  ending = visits.find_where(visit => visit is :saves_good | :empties | :leaves_comments)
   refusals = ending else visits.size
   with_tool(() => {
     for i, visit in visits { write_file("saves/{i + 1}", visit.text(i)) }
@@ -452,7 +449,13 @@ test "a session of several tries matches a model" (first: Visit, later: Visits) 
       expect read_file_bytes("p") == untied([:copy(last, 1)])
     } else {
       expect edited.exit_code == 1 and edited.stdout == "" and is_unchanged()
-      expect drafts() == if refusals == 0 { [] } else { [visits[refusals - 1].text(refusals - 1)] }
+      var kept = List<Text>()
+      if refusals > 0 { kept.push(visits[refusals - 1].text(refusals - 1)) }
+      if visits.get(refusals) is some(:leaves_comments) {
+        kept.push(visits[refusals].text(refusals))
+      }
+
+      expect drafts().sorted() == kept.sorted()
     }
   })
 }
@@ -607,6 +610,7 @@ test "saving a tied patch with no old file says what was checked" with scenarios
       == CommandResult { stdout: old_line + shown, stderr: checked_by_size }
     expect run_command("show p") == CommandResult { stdout: old_line + shown }
 
+    write_file("p", untied([]))
     write_file("saves/1", old_line)
     expect run_command("edit p") == CommandResult {
       stdout: old_line + "# no operations\n",

@@ -21,7 +21,7 @@ pub const help = """
   #                     other is refused. It goes before the operations. Delete it to untie.
   #
   # Text after a # is ignored, and the offsets are worked out again when you save.
-  # To cancel, delete everything, including these comments.
+  # To cancel, delete every copy and insert line. If there were none, delete everything.
 
   """
 
