@@ -64,3 +64,10 @@ expect_exit 0 "$PROGRAM" diff new --old old --out tied
 cp original patch
 expect_exit 2 env EDITOR='sed -i.bak /^insert/d' sh -c '"$PROGRAM" edit patch >&-'
 expect_text err 'the patch is saved'
+
+# This editor returns at once and stays open, so the tool can only say what may have gone wrong.
+cp original patch
+expect_exit 0 env EDITOR='sleep 1 & true' "$PROGRAM" edit patch
+expect_text err 'nothing was changed'
+expect_text err 'code --wait'
+cmp patch original
