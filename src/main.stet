@@ -54,6 +54,10 @@ Build is cli.Cli { old_file as "--old FILE", out as "--out FILE" }
 
 type OutputIsInput {}
 
+// An editor that returns at once looks just like one that was closed with no change.
+const no_change_warning =
+  "nothing was changed. An editor that's still open has to be told to wait, as with `code --wait`"
+
 // A new command has to say here that it writes files or runs the editor, and needs its own claims.
 claim never uses files except [files.read, diff, edit_patch, compile, build]
 claim never uses programs except [edit_patch]
@@ -293,6 +297,12 @@ fn edit_patch(patch_path: Path, old_path: Path?) {
   claim has_reported_any_change()
   claim before print_script(_) { has_reported_any_change() }
   claim before outcome(_, _) { has_reported_any_change() }
+
+  // An edit that seems to have worked has either changed the patch, or warned that the editor may
+  // not have waited.
+  claim after file_changes.Snapshot.replace_if_unchanged(snapshot, _, bytes) returned _ {
+    snapshot.bytes != some(bytes) or say(no_change_warning) called
+  }
 
   // The script that's printed is that of the patch that was saved.
   claim before print_script(shown) {
