@@ -17,6 +17,10 @@ With `--old`, any command checks the patch by building the new file, and reports
 SHA-256. `diff`, `edit` and `compile` print the script with its new offsets. If an edit is refused,
 the patch stays as it was, your script is kept in a temporary file, and you can edit it again.
 
+Your editor has to wait until you've closed the script, so set `EDITOR='code --wait'` and not just
+`code`. The tool can't tell that an editor that has returned is still open. It says "nothing was
+changed" and exits with 0, and what you save afterwards never reaches the patch.
+
 To cancel an edit, delete every operation, with or without the `old` line and the help. The patch stays
 as it was, and your script is kept unless it's blank. If the patch had no operations, only a blank
 script cancels. To empty a patch on purpose, give `compile` a script with just a comment.
@@ -113,7 +117,8 @@ bytes of its SHA-256. The number of operations and the operations follow as abov
 - `diff` saves the patch that it made from the two files.
 - After saving, those three print the script of the patch that they saved. `compile` and `diff` leave
   that out just when they find that `--out` is standard output.
-- If `edit` has saved a change to the patch, it says so before it prints the script.
+- If `edit` has saved a change to the patch, it says so before it prints the script. If it has saved
+  the same bytes, it warns that the editor has to wait.
 - A refused or canceled `edit` doesn't write to the patch.
 - If your edit is refused for one of those faults, is canceled for having no operations or can't be
   saved, your script is written to a temporary file unless it's blank, and you're told its name. If that

@@ -352,7 +352,7 @@ fn edit_patch(patch_path: Path, old_path: Path?) {
       fail e
     }
 
-    say(if edited == original { "nothing was changed" } else { "the patch is saved" })
+    say(if edited == original { no_change_warning } else { "the patch is saved" })
     draft.discard()
     print_script(accepted)
     say(outcome(accepted, old_file))

@@ -20,6 +20,9 @@ const checked = "handpatch: the new file has 15 bytes, SHA-256 347c1c7bf52182c9c
 
 const unchecked = "handpatch: the copies weren't checked, as there's no --old file\n"
 
+const not_changed = "handpatch: nothing was changed. "
+  + "An editor that's still open has to be told to wait, as with `code --wait`\n"
+
 // A Windows editor saves an empty file as a byte-order mark.
 const blank_scripts: List<Text> = ["", "\n", " \n", "\u{feff}", "\u{feff}\r\n", "\u{a0}\u{200b}"]
 
@@ -278,7 +281,7 @@ fn drafts() -> List<Text> {
 test "edit shows the script in the editor, and an unedited one changes nothing" with scenarios {
   with_tool(() => {
     expect run_command("edit p --old old")
-      == CommandResult { stdout: shown, stderr: "handpatch: nothing was changed\n" + checked }
+      == CommandResult { stdout: shown, stderr: not_changed + checked }
     expect read_file("seen/1") == shown + script_writer.help
     expect is_unchanged() and drafts().is_empty()
   })
@@ -288,7 +291,7 @@ test "an editor that ends lines with a bare CR changes nothing" with scenarios {
   with_tool(() => {
     write_file("saves/1", (shown + script_writer.help).replace("\n", "\r"))
     expect run_command("edit p --old old")
-      == CommandResult { stdout: shown, stderr: "handpatch: nothing was changed\n" + checked }
+      == CommandResult { stdout: shown, stderr: not_changed + checked }
     expect is_unchanged()
   })
 }
@@ -554,7 +557,7 @@ test "a tied patch is shown, built and left unedited with its own old file" with
     write_file("p", tied(operations))
     expect run_command("show p --old old")
       == CommandResult { stdout: old_line + shown, stderr: checked }
-    expect run_command("edit p --old old").stderr == "handpatch: nothing was changed\n" + checked
+    expect run_command("edit p --old old").stderr == not_changed + checked
     expect read_file("seen/1") == old_line + shown + script_writer.help
     expect run_command("build p --old old --out new") == CommandResult { stderr: checked }
     expect read_file("new") == "hello new world"
@@ -709,7 +712,7 @@ test "two inserts in a row are kept apart, and the line between them counts" wit
     expect run_command("show p --old short")
       == CommandResult { exit_code: 1, stdout: script, stderr: past_short_file(6) }
     expect run_command("build p --old short --out new").stderr == past_short_file(6)
-    expect run_command("edit p").stderr == "handpatch: nothing was changed\n" + unchecked
+    expect run_command("edit p").stderr == not_changed + unchecked
     expect run_command("compile - --out q", input: script).stdout == script
     expect read_file_bytes("p") == file and read_file_bytes("q") == file
   })
@@ -738,7 +741,7 @@ test "a long insert is typed on one line, and printed and opened on several" wit
     )
 
     expect run_command("edit p")
-      == CommandResult { stdout: script, stderr: "handpatch: nothing was changed\n" + unchecked }
+      == CommandResult { stdout: script, stderr: not_changed + unchecked }
     expect read_file("seen/1") == script + script_writer.help
     expect read_file_bytes("p") == untied([:copy(0, 6), :insert(counting(40)), :copy(9, 6)])
   })
