@@ -122,6 +122,13 @@ fn run(command: Command) {
       and out == options.out.path()
   }
 
+  // No command starts with two inputs of which reading one would use up the other.
+  claim before diff(new_path, old_path, _) { can_read_both(new_path, old_path) }
+  claim before show(patch_path, old_path) { can_read_both(patch_path, old_path) }
+  claim before edit_patch(patch_path, old_path) { can_read_both(patch_path, old_path) }
+  claim before compile(source, old_path, _) { can_read_both(source else stdin_path(), old_path) }
+  claim before build(patch_path, old_path, _) { can_read_both(patch_path, old_path) }
+
   claim if succeeds {
     diff returned _
       or show returned _
@@ -521,6 +528,14 @@ spec fn has_reported_any_change() -> Bool {
 // Whether `out` was found not to be this input, under any name.
 spec fn is_apart(input: Path?, out: Path) -> Bool {
   if input is some(path) { io.is_same_file(path, out) returned false }
+}
+
+// Whether the two were found to be different files, or not to be a pipe.
+spec fn can_read_both(input: Path, old_path: Path?) -> Bool {
+  if old_path is some(path) {
+    io.is_same_file(input, path) returned false
+      or any io.stat(named) returned found { named == input and found?.kind != some(:pipe) }
+  }
 }
 
 fn print_script(shown: Script) {
