@@ -16,7 +16,7 @@ None.
 7. If the script that I saved is refused or can't be saved, I don't lose what I typed.
 8. A blank script never replaces my patch.
 9. The line endings that my editor saves make no difference.
-10. A patch that `diff` makes builds exactly the new file from the old one.
+10. A patch that `diff` makes builds exactly the new file from the old one, however I name them.
 11. A tied patch never builds from an old file with another size or SHA-256.
 12. No insert line that the tool lays out has more than 16 bytes.
 13. How I spread inserted bytes over lines makes no difference to the new file.

@@ -29,6 +29,9 @@ The exit code is 1 if a script or a patch is refused or an edit is canceled. It'
 command line, no editor, or a file that can't be read or written. A patch is saved before its script
 is printed, so it stays saved if only the printing fails.
 
+An input can be a pipe. But a pipe can be read only once, so every command exits with 2 if both of its
+inputs are the same pipe, under any names. Two different pipes work, and so does one ordinary file.
+
 ## Making a patch
 
 `diff` goes through the new file from its start, and takes the first of these that applies:
@@ -129,6 +132,7 @@ bytes of its SHA-256. The number of operations and the operations follow as abov
   fault 2 nor fault 3.
 - `diff`, `compile` and `build` save only after finding that `--out` isn't a file that they read. For
   `compile -`, that includes standard input.
+- No command reads its two inputs until it has found that they aren't one pipe.
 - No index, sum or conversion in the tool's own code can go out of range, but for two indexes in
   `diff`'s search. Those are checked on every call, and would stop it before it saved anything.
 
@@ -152,5 +156,6 @@ bytes of its SHA-256. The number of operations and the operations follow as abov
   its file.
 - That a kept script has the name that you're told, and survives a power loss.
 - The last step of `build`, which hands the new file's bytes to the library to write.
-- That the tool can tell which files standard input and output are redirected to.
+- That the tool can tell which files standard input and output are redirected to, and knows a pipe
+  under each of its names.
 - That a signal, a crash or a failing disk leaves the earlier file or the whole new one.

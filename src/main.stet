@@ -53,6 +53,7 @@ Compile is cli.Cli { old_file as "--old FILE", out as "--out FILE" }
 Build is cli.Cli { old_file as "--old FILE", out as "--out FILE" }
 
 type OutputIsInput {}
+type SamePipe {}
 
 // An editor that returns at once looks just like one that was closed with no change.
 const no_change_warning =
@@ -80,6 +81,7 @@ fn main() -> u8 {
       editor.NoEdit(reason) => report(if reason is :no_editor { 2 } else { 1 }, reason.message())
       Blank(_) => report(1, "the script is blank. For an empty patch, write just a comment")
       OutputIsInput(_) => report(2, "--out would overwrite an input")
+      SamePipe(_) => report(2, "both inputs are the same pipe, which can be read only once")
       io.Error(error) => report(2, "{error}")
     }
   }
@@ -137,6 +139,8 @@ fn run(command: Command) {
       or build returned _
   }
 
+  (input, old_path) = command.inputs()
+  refuse_same_pipe(input, old_path)
   match command {
     :diff(file, options) => diff(file.path(), options.old_file.path(), options.out.path())
     :show(file, options) => show(file.path(), options.old_file?.path())
@@ -144,6 +148,16 @@ fn run(command: Command) {
     :compile(source, options) =>
       compile(source.path(), options.old_file?.path(), options.out.path())
     :build(file, options) => build(file.path(), options.old_file.path(), options.out.path())
+  }
+}
+
+// Returns the files that the operand and --old name.
+fn Command.inputs(self) -> (Path, Path?) {
+  match self {
+    :diff(file, options) => (file.path(), options.old_file.path())
+    :show(file, options) | :edit(file, options) => (file.path(), options.old_file?.path())
+    :compile(source, options) => (source.path() else stdin_path(), options.old_file?.path())
+    :build(file, options) => (file.path(), options.old_file.path())
   }
 }
 
@@ -495,6 +509,12 @@ fn add_piece(piece: [u8], add: fn([u8]) fails io.Error) { add(piece) }
 
 fn refuse_to_overwrite(input: Path?, out: Path) {
   if input is some(path) and io.is_same_file(path, out) { fail OutputIsInput {} }
+}
+
+// This opens neither, since opening a named pipe waits for a writer.
+fn refuse_same_pipe(input: Path, old_path: Path?) {
+  path = old_path else return
+  if io.stat(input)?.kind == some(:pipe) and io.is_same_file(input, path) { fail SamePipe {} }
 }
 
 // These lead to the files that the standard streams are redirected from and to.

@@ -909,3 +909,15 @@ test "compile replaces a patch by an empty one" with scenarios {
     expect read_file_bytes("p") == untied([])
   })
 }
+
+const version_1 = "version=1.0.3;log=off"
+const version_1_hash = "01e26c106d4c43c6ca025efb03d0670df2d888b882d53f858192721dad77e0fa"
+
+test "diff takes one ordinary file as both inputs" with scenarios {
+  with_tool(() => {
+    write_file("old", version_1)
+    made = run_command("diff old --old old --out p")
+    expect made.exit_code == 0 and made.stderr.contains(version_1_hash)
+    expect made.stdout == "old 21 {version_1_hash}\ncopy 0 21                       # offset 0\n"
+  })
+}

@@ -56,6 +56,8 @@ cmp from_diff patch
 cmp from_compile patch
 cmp built new
 
+cat new | "$PROGRAM" diff /dev/stdin --old old --out from_diff | cmp - script
+
 # An ordinary file can be read twice, even as standard input.
 for name in old /dev/stdin; do
   "$PROGRAM" diff "$name" --old "$name" --out same < old > out
