@@ -32,6 +32,10 @@ is printed, so it stays saved if only the printing fails.
 An input can be a pipe. But a pipe can be read only once, so every command exits with 2 if both of its
 inputs are the same pipe, under any names. Two different pipes work, and so does one ordinary file.
 
+An input is read through a symbolic link or a linked folder, wherever that is. But saving through a link
+that leads out of the temporary folder (/tmp or `$TMPDIR`) is refused with 2, since someone else may have
+planted it. Name the file itself instead. If `edit` was given such a link, it keeps your script.
+
 ## Making a patch
 
 `diff` goes through the new file from its start, and takes the first of these that applies:
@@ -158,4 +162,6 @@ bytes of its SHA-256. The number of operations and the operations follow as abov
 - The last step of `build`, which hands the new file's bytes to the library to write.
 - That the tool can tell which files standard input and output are redirected to, and knows a pipe
   under each of its names.
+- That inputs are read through links, and that nothing is saved through one that leads out of the
+  temporary folder.
 - That a signal, a crash or a failing disk leaves the earlier file or the whole new one.
