@@ -1,6 +1,7 @@
 // Works out a patch from the old file and the new one, by the three rules in README.md.
 import ./patch { Fingerprint, Operation, Patch, describes, reads_past }
-import ./run_finder { Run, RunFinder, is_run, run_at }
+import ./run_finder { RunFinder }
+import ./runs { Run, is_run, run_at }
 
 const min_run_in_step = 8
 
@@ -8,16 +9,17 @@ pub fn make(old_file: [u8], new_file: [u8]) -> Patch {
   claim result.tie is some(tie) and describes(tie, old_file)
   claim gives(result.operations, old_file, new_file)
 
-  finder = RunFinder(old_file)
+  var finder = RunFinder(old_file)
 
   // The operations so far give the new file up to `done`, and the bytes from there to `offset` are
   // waiting to be inserted. `in_step` is where a copy at `offset` would start if it kept in step.
   var operations = List<Operation>(), done = 0, offset = 0, in_step = 0
   while offset < new_file.size {
     invariant 0 <= done <= offset <= new_file.size and 0 <= in_step <= old_file.size + offset
+    invariant finder.old_file == old_file
     invariant gives(operations, old_file, new_file[..done])
 
-    if next_run(finder, in_step, new_file[offset..]) is some(run) {
+    if next_run(edit finder, in_step, new_file[offset..]) is some(run) {
       if done < offset { operations.push(:insert(copy new_file[done..offset])) }
       operations.push(:copy(run.start, run.length))
       offset += run.length
@@ -34,7 +36,8 @@ pub fn make(old_file: [u8], new_file: [u8]) -> Patch {
 }
 
 // Returns what to copy for the start of `wanted`, or none if its first byte is to be inserted.
-fn next_run(finder: RunFinder, in_step: Size, wanted: [u8]) -> Run? {
+fn next_run(edit finder: RunFinder, in_step: Size, wanted: [u8]) -> Run? {
+  claim finder.old_file == old finder.old_file
   claim if result is some(run) {
     run.length >= min_run_in_step and is_run(run, finder.old_file, wanted)
   }

@@ -1,69 +1,26 @@
 // Finds the longest run of the old file that some bytes begin with.
-import bitset { BitSet }
-import xxh
-import ./suffix_array
+import ./run_index { RunIndex }
+import ./runs { Run, is_run, min_run }
 
-// A shorter run isn't looked for.
-pub const min_run = 32
-
-// With this many, under 1% of the windows that aren't in the old file get past the filter.
-const filter_bits_per_byte = 32
-
-pub data Run { start: Size, length: Size }
-
-// A search of `suffixes` jumps all over memory, which is too slow to do for each byte of a file
-// that has nothing in common with the old one. So `filter` first rules out most searches that would
-// fail. It has two bits set for each window of `min_run` bytes in the old file.
-pub type RunFinder { pub readonly old_file: [u8], suffixes: List<Size>, filter: BitSet }
-  claim every start in @suffixes { start < @old_file.size }
+pub type RunFinder { pub readonly old_file: [u8], index: RunIndex? = none }
+  claim if @index is some(index) { index.old_file == @old_file }
 
 pub fn RunFinder.new(old_file: [u8]) -> RunFinder {
   claim result.old_file == old_file
 
-  var filter = BitSet.new()
-  for end in min_run..=old_file.size {
-    for bit in filter_bits(old_file[end - min_run..end], old_file) { filter.add(bit) }
-  }
-
-  RunFinder { old_file, suffixes: suffix_array.sort_suffixes(old_file), filter }
+  RunFinder { old_file }
 }
 
 // Returns none if the old file doesn't have the first `min_run` bytes of `wanted`.
-pub fn RunFinder.longest(self, wanted: [u8]) -> Run? {
+pub fn RunFinder.longest(edit self, wanted: [u8]) -> Run? {
+  claim @old_file == old @old_file
   claim if result is some(run) { run.length >= min_run and is_run(run, @old_file, wanted) }
 
-  window = wanted.slice(0, min_run) else return none
-  if not filter_bits(window, @old_file).all(bit => @filter.has(bit)) { return none }
+  if wanted.size < min_run { return none }
+  if @index is some(index) { return index.longest(wanted) }
 
-  // The suffix that shares the most with `wanted` is on one side or the other of where it would
-  // sort.
-  position = @suffixes.partition_point(start => @old_file[start..] < wanted)
-  var best = Run { start: 0, length: 0 }
-  for start in @suffixes[max(position - 1, 0)..min(position + 1, @suffixes.size)] {
-    run = run_at(@old_file, start, wanted)
-    if run.length > best.length { best = run }
-  }
-
-  if best.length >= min_run { best } else { none }
-}
-
-// Returns as much of the old file from `start` as `wanted` begins with.
-pub fn run_at(old_file: [u8], start: Size, wanted: [u8]) -> Run {
-  require start <= old_file.size
-  claim result.start == start and is_run(result, old_file, wanted)
-
-  Run { start, length: old_file[start..].common_prefix(wanted).size }
-}
-
-// The two bits are in the same 64-bit word, so that testing both reads memory once.
-fn filter_bits(window: [u8], old_file: [u8]) -> [Size; 2] {
-  hash = xxh.xxh64(window)
-  first = hash % u64(old_file.size * filter_bits_per_byte + 1)
-  [Size(first), Size(first ^ (hash >> 58))]
-}
-
-// Whether the run is inside the old file, and `wanted` begins with its bytes.
-pub spec fn is_run(run: Run, old_file: [u8], wanted: [u8]) -> Bool {
-  run.start + run.length <= old_file.size
-    and wanted.starts_with(old_file[run.start..run.start + run.length])
+  index = RunIndex(@old_file)
+  run = index.longest(wanted)
+  @index = index
+  run
 }
