@@ -9,7 +9,14 @@ pub fn make(old_file: [u8], new_file: [u8]) -> Patch {
   claim result.tie is some(tie) and describes(tie, old_file)
   claim gives(result.operations, old_file, new_file)
 
-  var finder = RunFinder(old_file)
+  var finder = RunFinder(old_file, run_finder.passes_for(old_file))
+  Patch { tie: Fingerprint.of(old_file), operations: operations_for(edit finder, new_file) }
+}
+
+fn operations_for(edit finder: RunFinder, new_file: [u8]) -> List<Operation> {
+  claim gives(result, old finder.old_file, new_file)
+
+  spec old_file = finder.old_file
 
   // The operations so far give the new file up to `done`, and the bytes from there to `offset` are
   // waiting to be inserted. `in_step` is where a copy at `offset` would start if it kept in step.
@@ -32,7 +39,7 @@ pub fn make(old_file: [u8], new_file: [u8]) -> Patch {
   }
 
   if done < offset { operations.push(:insert(copy new_file[done..offset])) }
-  Patch { tie: Fingerprint.of(old_file), operations }
+  operations
 }
 
 // Returns what to copy for the start of `wanted`, or none if its first byte is to be inserted.

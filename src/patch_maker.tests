@@ -40,10 +40,9 @@ fn matching(old_file: [u8], start: Int, wanted: [u8]) -> Int {
   length
 }
 
-// Follows the ticket's rules a byte at a time. Of equally long runs, it takes the one that `make`
-// did.
-fn check_against_rules(old_file: [u8], new_file: [u8]) {
-  made = make(old_file, new_file).operations
+// Follows the ticket's rules a byte at a time. Of equally long runs, it takes the one that's in
+// `made`.
+fn check_against_rules(made: [Operation], old_file: [u8], new_file: [u8]) {
   var expected = List<Operation>(), offset = 0, step = 0
   while offset < new_file.size {
     wanted = new_file[offset..]
@@ -96,7 +95,33 @@ test "files that share runs are compared by the rules" (seed: u32) {
   var rng = random.new(seed)
   source = List.filled_by(80, _ => u8(rng.below(2) * 0xff))
   old_file = patchwork(edit rng, source)
-  check_against_rules(old_file, patchwork(edit rng, old_file))
+  new_file = patchwork(edit rng, old_file)
+  check_against_rules(make(old_file, new_file).operations, old_file, new_file)
+
+  // A large file is scanned, and may be indexed part of the way through.
+  for passes in [rng.below(10), 1000] {
+    var finder = RunFinder(old_file, passes)
+    check_against_rules(operations_for(edit finder, new_file), old_file, new_file)
+  }
+}
+
+// Returns the operations, which have to be the same whether the old file is scanned or indexed.
+fn either_way(old_file: [u8], new_file: [u8]) -> List<Operation> {
+  var finder = RunFinder(old_file, each(0, 1000))
+  operations_for(edit finder, new_file)
+}
+
+test "one changed byte can begin a run from elsewhere, which goes on into a shared ending" {
+  part = letters + "6789"
+  expect either_way("header: x{part}|y{part}tail", "header: y{part}|y{part}tail")
+    == [:copy(0, 8), :copy(46, 37), :copy(45, 42)]
+}
+
+test "a shared ending isn't copied if it's short and out of step" {
+  start = "header: {".".repeat(40)}"
+  part = "ABCDEFGHIJKLMNOPQRSTUVWXYZ0123456789"
+  expect either_way("{start}X{part}end of the file", "{start}{part}end, of the file")
+    == [:copy(0, 48), :copy(49, 39), inserted(", of the file")]
 }
 
 test "a patch builds the new file from the old" (old_file: List<u8>, added: List<u8>) {

@@ -1,14 +1,30 @@
 // Finds the longest run of the old file that some bytes begin with.
+//
+// A few changes need only a few searches, so it scans a large file for each. Once that has taken
+// too many passes, it makes an index for the rest.
 import ./run_index { RunIndex }
+import ./run_scanner
 import ./runs { Run, is_run, min_run }
 
-pub type RunFinder { pub readonly old_file: [u8], index: RunIndex? = none }
+// Up to this size an index takes seconds, so passes would save little, and slow down the pairs that
+// need it anyway.
+const max_size_to_index_at_once = 20_000_000
+
+// Each byte that's changed, added or removed takes up to about five, so this is enough for 20.
+const max_passes = 128
+
+// Returns how many passes over this file to try before it's indexed.
+pub fn passes_for(old_file: [u8]) -> Int {
+  if old_file.size <= max_size_to_index_at_once { 0 } else { max_passes }
+}
+
+pub type RunFinder { pub readonly old_file: [u8], passes_left: Int, index: RunIndex? = none }
   claim if @index is some(index) { index.old_file == @old_file }
 
-pub fn RunFinder.new(old_file: [u8]) -> RunFinder {
+pub fn RunFinder.new(old_file: [u8], passes: Int) -> RunFinder {
   claim result.old_file == old_file
 
-  RunFinder { old_file }
+  RunFinder { old_file, passes_left: passes }
 }
 
 // Returns none if the old file doesn't have the first `min_run` bytes of `wanted`.
@@ -18,6 +34,10 @@ pub fn RunFinder.longest(edit self, wanted: [u8]) -> Run? {
 
   if wanted.size < min_run { return none }
   if @index is some(index) { return index.longest(wanted) }
+  if @passes_left > 0 {
+    @passes_left -= 1
+    return run_scanner.longest(@old_file, wanted)
+  }
 
   index = RunIndex(@old_file)
   run = index.longest(wanted)
