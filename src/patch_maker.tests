@@ -130,3 +130,29 @@ test "a patch builds the new file from the old" (old_file: List<u8>, added: List
   expect made.build(old_file).flat_map(piece => copy piece) == new_file
   expect made.build(old_file + [0]) fails patch.WrongOldFile
 }
+
+// Makes 20 edits, each of one byte. Some are far apart, and some too close for a copy between them.
+fn with_few_changes(edit rng: random.Rng, old_file: [u8]) -> List<u8> {
+  var new_file = List<u8>(), at = 0
+  max_gap = [2, 9, 33, 200][rng.below(4)]
+  for _ in 0..20 {
+    kept = old_file[at..].first_items(rng.below(max_gap))
+    new_file.extend(kept)
+    kind = rng.below(3)
+    if kind != 0 { new_file.push(u8(rng.below(3))) }
+    at += kept.size + Int(kind != 1)
+  }
+
+  new_file + old_file[at..]
+}
+
+test "20 changed, added or removed bytes never need an index, with any padding" (seed: u32) {
+  var rng = random.new(seed)
+  rarity = [1, 2, 10, 50, 1000][rng.below(5)]
+  old_file = List.filled_by(5000, _ => if rng.below(rarity) == 0 { u8(rng.below(256)) } else { 0 })
+  new_file = with_few_changes(edit rng, old_file)
+  var finder = RunFinder(old_file, run_finder.max_passes)
+  made = Patch { operations: operations_for(edit finder, new_file) }
+  expect made.build(old_file).flat_map(piece => copy piece) == new_file
+  expect finder.passes_left > 0
+}
