@@ -154,5 +154,13 @@ test "20 changed, added or removed bytes never need an index, with any padding" 
   var finder = RunFinder(old_file, run_finder.max_passes)
   made = Patch { operations: operations_for(edit finder, new_file) }
   expect made.build(old_file).flat_map(piece => copy piece) == new_file
-  expect finder.passes_left > 0
+  expect finder.index is none
+}
+
+test "files that have nothing in common are indexed, however many passes are allowed" {
+  var rng = random.new(1)
+  old_file = List.filled_by(1000, _ => u8(rng.below(256)))
+  var finder = RunFinder(old_file, 1000)
+  expect operations_for(edit finder, old_file.reversed()) == [:insert(old_file.reversed())]
+  expect finder.index is not none
 }

@@ -14,6 +14,10 @@ const max_size_to_index_at_once = 20_000_000
 // Each byte that's changed, added or removed takes up to about five, so this is enough for 20.
 pub const max_passes = 128
 
+// No more windows than this can have one of 20 changed bytes in them. Past that, more passes would
+// probably be wasted, as they are on files that have nothing in common.
+const max_ruled_out = 20 * min_run
+
 // Returns how many passes over this file to try before it's indexed.
 pub fn passes_for(old_file: [u8]) -> Int {
   if old_file.size <= max_size_to_index_at_once { 0 } else { max_passes }
@@ -21,10 +25,11 @@ pub fn passes_for(old_file: [u8]) -> Int {
 
 pub type RunFinder {
   pub readonly old_file: [u8],
-  pub readonly passes_left: Int,
+  passes_left: Int,
   latest_miss: Size? = none,  // the size of what was wanted when a scan last found nothing
   absent: AbsentWindows,
-  index: RunIndex? = none,
+  ruled_out: Int = 0,  // how many searches `absent` has answered
+  pub readonly index: RunIndex? = none,
 }
   claim if @index is some(index) { index.old_file == @old_file }
 
@@ -41,8 +46,12 @@ pub fn RunFinder.longest(edit self, wanted: [u8]) -> Run? {
 
   window = wanted.slice(0, min_run) else return none
   if @index is some(index) { return index.longest(wanted) }
-  if @absent.has(window) { return none }
-  if @passes_left > 0 { return @scan(wanted) }
+  if @absent.has(window) {
+    @ruled_out += 1
+    return none
+  }
+
+  if @passes_left > 0 and @ruled_out <= max_ruled_out { return @scan(wanted) }
 
   index = RunIndex(@old_file)
   run = index.longest(wanted)
