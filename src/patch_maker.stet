@@ -23,7 +23,6 @@ fn operations_for(edit finder: RunFinder, new_file: [u8]) -> List<Operation> {
   var operations = List<Operation>(), done = 0, offset = 0, in_step = 0
   while offset < new_file.size {
     invariant 0 <= done <= offset <= new_file.size and 0 <= in_step <= old_file.size + offset
-    invariant finder.old_file == old_file
     invariant gives(operations, old_file, new_file[..done])
 
     if next_run(edit finder, in_step, new_file[offset..]) is some(run) {

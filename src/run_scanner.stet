@@ -15,7 +15,6 @@ pub fn longest(old_file: [u8], wanted: [u8]) -> Run? {
 
   var best: Run? = none, from = 0, length = min_run
   while length <= wanted.size {
-    invariant 0 <= from <= old_file.size and length >= min_run
     invariant match best {
       some(run) =>
         length == run.length + 1 and run.length >= min_run and is_run(run, old_file, wanted)
@@ -31,10 +30,6 @@ pub fn longest(old_file: [u8], wanted: [u8]) -> Run? {
 
     skipped = old_file[from..].find_bytes(wanted[..length]) else break
     run = run_at(old_file, from + skipped, wanted)
-    prove run.length >= length
-    prove not has_run(old_file, run.start, run.length + 1, wanted)
-    prove every start in 0..run.start { not has_run(old_file, start, length, wanted) }
-    prove every start in 0..run.start { not has_run(old_file, start, run.length + 1, wanted) }
     best = run
     from = run.start + 1
     length = run.length + 1
