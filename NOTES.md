@@ -57,6 +57,9 @@ None.
 - Ctrl-C stops the tool at once, even if an edit isn't yet saved or kept.
 - If someone else changes the patch while it's in the editor, their version stays, and yours is kept
   in a temporary file.
+- Of several equally long runs, `diff` may copy any, but always the same one for the same files.
+- `edit` saves even a patch that hasn't changed. So given a link that leads out of the temporary folder,
+  it opens the editor, and only then is refused.
 - `diff` takes NEW as a file's name, and not `-`. To pipe it in, name /dev/stdin.
 - `--out` replaces an existing file, but never an input, even a script that's redirected by `<`.
 - Scripts go to standard output, and messages to standard error. But `compile` and `diff` print no

@@ -45,8 +45,17 @@ planted it. Name the file itself instead. If `edit` was given such a link, it ke
 2. If 32 or more bytes from here are anywhere in the old file, it copies the longest such run.
 3. It inserts one byte. Inserted bytes that are neighbors make one insert.
 
-The same files always give the same patch. Two 16 MB files take from 1 to 10 seconds, and up to
-about 550 MB of memory.
+The same files always give the same patch. What it costs depends on how much has changed:
+
+| Files | Time | Memory |
+|-|-|-|
+| 400 MB, with up to 20 bytes changed, added or removed, even in padding | 1 to 15 seconds | the two files |
+| Any two of 16 MB | up to 10 seconds | up to about 550 MB |
+| Other large pairs | about 35 seconds for each 100 MB | about 30 times the old file |
+
+The last row is the cost of indexing the old file, so 400 MB takes over two minutes and 12 GB. `diff`
+does that after about 100 changes in different places, fewer if they come in clusters, or about 700 new
+bytes in a row.
 
 ## Scripts
 
@@ -91,6 +100,8 @@ bytes of its SHA-256. The number of operations and the operations follow as abov
 
 **Proved,** for every patch and script:
 - A patch that `diff` makes is tied to the old file, and builds exactly the new file from it.
+- When `diff` scans a large old file for rule 2, it misses no run and finds a longest one. Its other two
+  ways to search, the index and ruling out many places at once, are only tested for that.
 - A tied patch never builds from an old file with another size or SHA-256.
 - A patch that's turned into a script and back is the same, byte for byte, and builds the same new
   file. That holds whether the script is printed or opened in the editor, unless it's refused for a
@@ -151,7 +162,8 @@ bytes of its SHA-256. The number of operations and the operations follow as abov
 
 **Only tested:**
 - That `diff` finishes and picks its operations by the three rules.
-- Speed: that `diff` is quick on 16 MB files, and that a 16 MB insert is quick to show and compile.
+- Speed: that `diff` is quick on 16 MB files and on 400 MB ones with few changes, and that a 16 MB insert
+  is quick to show and compile. Memory was measured by hand.
 - That a command doesn't give up over a file that it could have read or written, and which of 1 and 2
   it exits with.
 - What messages say, apart from a refusal's line number. That includes the reason for an invalid line,
