@@ -2,7 +2,7 @@
 import file_changes
 import io
 import user
-import ./messages { say }
+import ./reports { say }
 
 pub type NoEdit = no_editor | editor_failed | draft_left(Path) | emptied | refused
 

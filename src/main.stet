@@ -2,20 +2,22 @@
 must only panic explicitly
 
 import cli
-import codec
 import file_changes
 import io
-import sha256
 import system
 import user
 import ./acceptance { Blank, accept }
 import ./editor { Draft }
+import ./file_guards {
+  OutputIsInput, SamePipe, can_read_both, is_apart, refuse_same_pipe, refuse_to_overwrite,
+  stdin_path, stdout_path,
+}
 import ./grammar
 import ./layout
-import ./messages { say }
 import ./patch
 import ./patch_file
 import ./patch_maker
+import ./reports { outcome, print_script, say, summary }
 import ./script { Refusal, Script }
 import ./script_writer
 
@@ -51,9 +53,6 @@ Diff is cli.Cli { old_file as "--old FILE", out as "--out FILE" }
 Check is cli.Cli { old_file as "--old FILE" }
 Compile is cli.Cli { old_file as "--old FILE", out as "--out FILE" }
 Build is cli.Cli { old_file as "--old FILE", out as "--out FILE" }
-
-type OutputIsInput {}
-type SamePipe {}
 
 // An editor that returns at once looks just like one that was closed with no change.
 const no_change_warning =
@@ -507,20 +506,6 @@ fn add_pieces(pieces: [[u8]], add: fn([u8]) fails io.Error) {
 // A claim can name this function's calls, but not those of `add` itself.
 fn add_piece(piece: [u8], add: fn([u8]) fails io.Error) { add(piece) }
 
-fn refuse_to_overwrite(input: Path?, out: Path) {
-  if input is some(path) and io.is_same_file(path, out) { fail OutputIsInput {} }
-}
-
-// This opens neither, since opening a named pipe waits for a writer.
-fn refuse_same_pipe(input: Path, old_path: Path?) {
-  path = old_path else return
-  if io.stat(input)?.kind == some(:pipe) and io.is_same_file(input, path) { fail SamePipe {} }
-}
-
-// These lead to the files that the standard streams are redirected from and to.
-fn stdin_path() -> Path { "/dev/stdin" }
-fn stdout_path() -> Path { "/dev/stdout" }
-
 fn read_old_file(old_path: Path?) -> List<u8>? { io.read(try old_path) }
 
 // Whether `contents` is what a read of that file returned, and is none just when no file is named.
@@ -543,42 +528,6 @@ spec fn has_reported_any_change() -> Bool {
   after file_changes.Snapshot.replace_if_unchanged(snapshot, _, bytes) returned _ {
     snapshot.bytes == some(bytes) or say("the patch is saved") called
   }
-}
-
-// Whether `out` was found not to be this input, under any name.
-spec fn is_apart(input: Path?, out: Path) -> Bool {
-  if input is some(path) { io.is_same_file(path, out) returned false }
-}
-
-// Whether the two were found to be different files, or not to be a pipe.
-spec fn can_read_both(input: Path, old_path: Path?) -> Bool {
-  if old_path is some(path) {
-    io.is_same_file(input, path) returned false
-      or any io.stat(named) returned found { named == input and found?.kind != some(:pipe) }
-  }
-}
-
-fn print_script(shown: Script) {
-  claim if succeeds { io.printed() == script_writer.printed_text(shown.patch) }
-
-  text = script_writer.for_printing(shown.patch)
-  io.with_stdout(add => add(text))
-}
-
-fn outcome(accepted: Script, old_file: List<u8>?) -> Text {
-  if old_file is some(bytes) { return summary(accepted.build(bytes)) }
-  if accepted.patch.tie is none {
-    return "the copies weren't checked, as there's no --old file"
-  }
-
-  "the copies were checked against the recorded size, as there's no --old file"
-}
-
-// Describes the new file, so that the user can compare it with the one that they expect.
-fn summary(pieces: [[u8]]) -> Text {
-  var hash = sha256.Sha256.new()
-  for piece in pieces { hash.add(piece) }
-  "the new file has {hash.size().with_noun("byte", "bytes")}, SHA-256 {codec.hex(hash.digest())}"
 }
 
 fn report(exit_code: u8, message: Str) -> u8 {

@@ -1,4 +1,6 @@
 // These tests run the real main on a simulated machine.
+import codec
+import sha256
 import tasks
 import server/scenarios {
   main_host, becomes_true, start_command, CommandResult, check_all_or_nothing, read_file,
