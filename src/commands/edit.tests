@@ -200,6 +200,8 @@ test "an editor that fails changes nothing, and what it saved is kept" with scen
   })
 }
 
+// All of those in one session
+
 test "a session of several tries matches a model" (first: Visit, later: Visits) with scenarios {
   visits = [first] + later
   ending = visits.find_where(visit => visit is :saves_good | :empties | :leaves_comments)
