@@ -26,7 +26,15 @@ const old_line = "old 15 {old_hash}\n"
 const first_16 = "insert 00 01 02 03 04 05 06 07 08 09 0a 0b 0c 0d 0e 0f"
 
 // A Windows editor saves an empty file as a byte-order mark.
-const blank_scripts: List<Text> = ["", "\n", " \n", "\u{feff}", "\u{feff}\r\n", "\u{a0}\u{200b}"]
+const blank_scripts: List<Text> = [
+  "",
+  "\n",
+  " \n",
+  "\u{feff}",
+  "\u{feff}\r\n",
+  "\u{a0}\u{200b}",
+  "\u{feff} \u{a0}\r\n",
+]
 
 fn untied(listed: [Operation]) -> List<u8> { patch_file.encode(Patch { operations: copy listed }) }
 
@@ -160,6 +168,7 @@ test "no command overwrites its inputs" with scenarios {
   with_tool(() => {
     expect run_command("{each("build", "compile", "diff")} p --old old --out {each("p", "./old")}")
       == CommandResult { exit_code: 2, stderr: "handpatch: --out would overwrite an input\n" }
+    expect is_unchanged() and read_file("old") == "hello old world"
   })
 }
 

@@ -26,6 +26,43 @@ test "compile ignores the offsets that were typed, and prints the true ones" wit
   })
 }
 
+test "compile takes a byte-order mark, bare CRs, hex numbers and an empty copy" with scenarios {
+  with_tool(() => {
+    typed = "\u{feff}copy 0 2 # offset 7\rcopy 0x2 04\rinsert 6E65\r\rinsert 77\r"
+      + "copy 9 6\rcopy 15 0\r"
+    script = """
+      copy 0 2                        # offset 0
+      copy 2 4                        # offset 2
+      insert 6e 65                    # offset 6
+      # a separate insert
+      insert 77                       # offset 8
+      copy 9 6                        # offset 9
+      copy 15 0                       # offset 15
+
+      """
+
+    expect run_command("compile - --old old --out q", input: typed)
+      == CommandResult { stdout: script, stderr: checked }
+    expect run_command("build q --old old --out new") == CommandResult { stderr: checked }
+    expect read_file("new") == "hello new world"
+  })
+}
+
+test "compile takes numbers up to 2^56, and offsets go beyond that" with scenarios {
+  with_tool(() => {
+    typed = "copy 0 72057594037927936\ncopy 0x100000000000000 1\ninsert ff\n"
+    script = """
+      copy 0 72057594037927936        # offset 0
+      copy 72057594037927936 1        # offset 72057594037927936
+      insert ff                       # offset 72057594037927937
+
+      """
+
+    expect run_command("compile - --out q", input: typed)
+      == CommandResult { stdout: script, stderr: unchecked }
+  })
+}
+
 test "an insert's last line has 1 to 16 bytes, unless the insert is empty" with scenarios {
   with_tool(() => {
     from_20 = "20 21 22 23 24 25 26 27 28 29 2a 2b 2c 2d 2e 2f"
@@ -77,6 +114,14 @@ test "compile names a copy's own line, counting blanks and comments" with scenar
     expect run_command("compile - --old short --out p", input: "# a note\n\ninsert ff\ncopy 14 1\n")
       == CommandResult { exit_code: 1, stderr: past_short_file(4) }
     expect is_unchanged()
+  })
+}
+
+test "compile names a misplaced old line before an earlier copy past the end" with scenarios {
+  with_tool(() => {
+    refused = run_command("compile - --old old --out p", input: "copy 16 0\n\n{old_line}")
+    expect refused.exit_code == 1 and refused.stdout == ""
+    expect refused.stderr.starts_with("handpatch: line 3:") and is_unchanged()
   })
 }
 
