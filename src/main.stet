@@ -56,8 +56,8 @@ Check is cli.Cli { old_file as "--old FILE" }
 Compile is cli.Cli { old_file as "--old FILE", out as "--out FILE" }
 Build is cli.Cli { old_file as "--old FILE", out as "--out FILE" }
 
-// A new command has to say here that it writes files or runs the editor, and needs its own claims.
-claim never uses files except [files.read, diff, edit_patch, compile, build]
+// A new command has to say here that it uses files or runs the editor, and needs its own claims.
+claim never uses files except [diff, show, edit_patch, compile, build]
 claim never uses programs except [edit_patch]
 
 fn main() -> u8 {
@@ -126,13 +126,6 @@ fn run(command: Command) {
       and out == options.out.path()
   }
 
-  // No command starts with two inputs of which reading one would use up the other.
-  claim before diff(new_path, old_path, _) { can_read_both(new_path, old_path) }
-  claim before show(patch_path, old_path) { can_read_both(patch_path, old_path) }
-  claim before edit_patch(patch_path, old_path) { can_read_both(patch_path, old_path) }
-  claim before compile(source, old_path, _) { can_read_both(source else stdin_path(), old_path) }
-  claim before build(patch_path, old_path, _) { can_read_both(patch_path, old_path) }
-
   claim if succeeds {
     diff returned _
       or show returned _
@@ -141,8 +134,6 @@ fn run(command: Command) {
       or build returned _
   }
 
-  (input, old_path) = command.inputs()
-  refuse_same_pipe(input, old_path)
   match command {
     :diff(file, options) => diff(file.path(), options.old_file.path(), options.out.path())
     :show(file, options) => show(file.path(), options.old_file?.path())
@@ -150,16 +141,6 @@ fn run(command: Command) {
     :compile(source, options) =>
       compile(source.path(), options.old_file?.path(), options.out.path())
     :build(file, options) => build(file.path(), options.old_file.path(), options.out.path())
-  }
-}
-
-// Returns the files that the operand and --old name.
-fn Command.inputs(self) -> (Path, Path?) {
-  match self {
-    :diff(file, options) => (file.path(), options.old_file.path())
-    :show(file, options) | :edit(file, options) => (file.path(), options.old_file?.path())
-    :compile(source, options) => (source.path() else stdin_path(), options.old_file?.path())
-    :build(file, options) => (file.path(), options.old_file.path())
   }
 }
 

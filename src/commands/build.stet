@@ -2,6 +2,9 @@
 part of main
 
 fn build(patch_path: Path, old_path: Path, out: Path) {
+  // Nothing is read until the inputs have been found not to be one pipe.
+  claim before io.read(_) { can_read_both(patch_path, old_path) }
+
   // What's saved is what that patch gives for that old file, and it never replaces either of them.
   claim before save_pieces(path, pieces) {
     path == out
@@ -21,8 +24,9 @@ fn build(patch_path: Path, old_path: Path, out: Path) {
 
   claim after Script.build returned _ { save_pieces called }
   claim if succeeds { save_pieces returned _ }
-  claim never uses files except [files.read, save_pieces]
+  claim never uses files except [io.stat, io.is_same_file, io.read, save_pieces]
 
+  refuse_same_pipe(patch_path, old_path)
   refuse_to_overwrite(patch_path, out)
   refuse_to_overwrite(old_path, out)
   shown = Script.of(patch_file.decode(io.read(patch_path)))

@@ -3,6 +3,12 @@ part of main
 
 // Reads standard input if there's no source.
 fn compile(source: Path?, old_path: Path?, out: Path) {
+  spec source_path = source else stdin_path()
+
+  // Nothing is read until the inputs have been found not to be one pipe.
+  claim before io.read(_) { can_read_both(source_path, old_path) }
+  claim before io.reader_or_stdin(_) { can_read_both(source_path, old_path) }
+
   // What's judged is all of the source, against the file that --old names.
   claim before accept(text, old_file) {
     io.reader_or_stdin(source) returned _
@@ -20,13 +26,14 @@ fn compile(source: Path?, old_path: Path?, out: Path) {
       and is_durable
       and last accept returned accepted
       and bytes == patch_file.file_bytes(accepted.patch)
-      and is_apart(source else stdin_path(), out)
+      and is_apart(source_path, out)
       and is_apart(old_path, out)
   }
 
   claim after accept returned _ { io.save called }
   claim if succeeds { io.save returned _ }
   claim never uses files except [
+    io.stat,
     io.is_same_file,
     io.read,
     io.reader_or_stdin,
@@ -48,7 +55,9 @@ fn compile(source: Path?, old_path: Path?, out: Path) {
 
   claim never uses Stdout except [print_script]
 
-  refuse_to_overwrite(source else stdin_path(), out)
+  input = source else stdin_path()
+  refuse_same_pipe(input, old_path)
+  refuse_to_overwrite(input, out)
   refuse_to_overwrite(old_path, out)
   is_out_stdout = io.is_same_file(stdout_path(), out)
   old_file = read_old_file(old_path)

@@ -2,6 +2,9 @@
 part of main
 
 fn diff(new_path: Path, old_path: Path, out: Path) {
+  // Nothing is read until the inputs have been found not to be one pipe.
+  claim before io.read(_) { can_read_both(new_path, old_path) }
+
   // What's saved is the patch that was made from those two files, and it never replaces either.
   claim before patch_maker.make(old_file, new_file) {
     is_read_from(old_path, copy old_file) and is_read_from(new_path, copy new_file)
@@ -18,7 +21,7 @@ fn diff(new_path: Path, old_path: Path, out: Path) {
 
   claim after patch_maker.make returned _ { io.save called }
   claim if succeeds { io.save returned _ }
-  claim never uses files except [files.read, io.save]
+  claim never uses files except [io.stat, io.is_same_file, io.read, io.save]
 
   // The saved patch's script is printed, just when that can't add it to the patch.
   claim before print_script(shown) {
@@ -34,6 +37,7 @@ fn diff(new_path: Path, old_path: Path, out: Path) {
 
   claim never uses Stdout except [print_script]
 
+  refuse_same_pipe(new_path, old_path)
   refuse_to_overwrite(new_path, out)
   refuse_to_overwrite(old_path, out)
   is_out_stdout = io.is_same_file(stdout_path(), out)

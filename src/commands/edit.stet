@@ -6,6 +6,10 @@ const no_change_warning =
   "nothing was changed. An editor that's still open has to be told to wait, as with `code --wait`"
 
 fn edit_patch(patch_path: Path, old_path: Path?) {
+  // Nothing is read until the inputs have been found not to be one pipe.
+  claim before io.read(_) { can_read_both(patch_path, old_path) }
+  claim before file_changes.snapshot(_) { can_read_both(patch_path, old_path) }
+
   // The editor is first given this patch's script, and after that only what it saved last.
   claim before user.any_editor(text, _, _) {
     if user.any_editor called {
@@ -113,13 +117,17 @@ fn edit_patch(patch_path: Path, old_path: Path?) {
   claim if succeeds { print_script.calls.size == 1 and print_script never failed }
   claim never uses Stdout except [print_script, Draft.keep, user.any_editor]
   claim never uses files except [
-    files.read,
+    io.stat,
+    io.is_same_file,
+    io.read,
+    file_changes.snapshot,
     file_changes.Snapshot.replace_if_unchanged,
     user.any_editor,
     Draft.keep,
     Draft.discard,
   ]
 
+  refuse_same_pipe(patch_path, old_path)
   old_file = read_old_file(old_path)
   snapshot = file_changes.snapshot(patch_path)
   original = snapshot.bytes else fail io.error(patch_path, :missing)
