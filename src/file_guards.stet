@@ -4,8 +4,9 @@ import io
 pub type OutputIsInput {}
 pub type SamePipe {}
 
-pub fn refuse_to_overwrite(input: Path?, out: Path) {
-  if input is some(path) and io.is_same_file(path, out) { fail OutputIsInput {} }
+pub fn refuse_to_overwrite(out: Path, input: Path, old_path: Path?) {
+  if io.is_same_file(input, out) { fail OutputIsInput {} }
+  if old_path is some(path) and io.is_same_file(path, out) { fail OutputIsInput {} }
 }
 
 // This opens neither, since opening a named pipe waits for a writer.

@@ -10,13 +10,14 @@ import ./acceptance { Blank, accept }
 import ./editor { Draft }
 import ./file_guards {
   OutputIsInput, SamePipe, can_read_both, is_apart, refuse_same_pipe, refuse_to_overwrite,
-  stdin_path, stdout_path,
+  stdin_path,
 }
 import ./grammar
 import ./layout
 import ./patch
 import ./patch_file
 import ./patch_maker
+import ./patch_output { PatchOutput, is_checked_output }
 import ./reports { outcome, print_script, say, summary }
 import ./script { Refusal, Script }
 import ./script_writer

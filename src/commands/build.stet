@@ -27,8 +27,7 @@ fn build(patch_path: Path, old_path: Path, out: Path) {
   claim never uses files except [io.stat, io.is_same_file, io.read, save_pieces]
 
   refuse_same_pipe(patch_path, old_path)
-  refuse_to_overwrite(patch_path, out)
-  refuse_to_overwrite(old_path, out)
+  refuse_to_overwrite(out, patch_path, old_path)
   shown = Script.of(patch_file.decode(io.read(patch_path)))
   old_file = io.read(old_path)
   pieces = shown.build(old_file)

@@ -21,49 +21,32 @@ fn compile(source: Path?, old_path: Path?, out: Path) {
   claim never uses Stdin except [io.reader_or_stdin, io.Reader.read_all]
 
   // Only an accepted script's patch is saved, and never over an input.
-  claim before io.save(path, bytes, is_durable) {
-    path == out
-      and is_durable
+  claim before PatchOutput.save_and_print(output, saved) {
+    is_checked_output(output, out, source_path, old_path)
       and last accept returned accepted
-      and bytes == patch_file.file_bytes(accepted.patch)
-      and is_apart(source_path, out)
-      and is_apart(old_path, out)
+      and saved == accepted
   }
 
-  claim after accept returned _ { io.save called }
-  claim if succeeds { io.save returned _ }
+  // It's saved once, and nothing else is written or printed.
+  claim after accept returned _ { PatchOutput.save_and_print called }
+  claim PatchOutput.save_and_print.calls.size <= 1
+  claim if succeeds { PatchOutput.save_and_print returned _ }
+  claim never uses Stdout except [PatchOutput.save_and_print]
   claim never uses files except [
     io.stat,
     io.is_same_file,
     io.read,
     io.reader_or_stdin,
     io.Reader.read_all,
-    io.save,
+    PatchOutput.save_and_print,
   ]
-
-  // The script that's printed is that of the patch that was saved.
-  claim before print_script(shown) {
-    last io.save(_, bytes, _) returned _ and bytes == patch_file.file_bytes(shown.patch)
-  }
-
-  // It's printed just when that can't add it to the patch.
-  claim before print_script(_) { is_apart(stdout_path(), out) }
-  claim if succeeds {
-    (print_script.calls.size == 1 and print_script never failed)
-      or io.is_same_file(stdout_path(), out) returned true
-  }
-
-  claim never uses Stdout except [print_script]
 
   input = source else stdin_path()
   refuse_same_pipe(input, old_path)
-  refuse_to_overwrite(input, out)
-  refuse_to_overwrite(old_path, out)
-  is_out_stdout = io.is_same_file(stdout_path(), out)
+  output = PatchOutput(out, input, old_path)
   old_file = read_old_file(old_path)
   text = io.reader_or_stdin(source).read_all()
   accepted = accept(text, old_file)
-  io.save(out, patch_file.encode(accepted.patch))
-  if not is_out_stdout { print_script(accepted) }
+  output.save_and_print(accepted)
   say(outcome(accepted, old_file))
 }
