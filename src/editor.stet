@@ -63,6 +63,14 @@ pub fn Draft.keep(edit self, script: Str) {
   @path = path
 }
 
+// Like `keep`, but any earlier draft stays where it is, for good.
+pub fn Draft.keep_beside_earlier(edit self, script: Str) {
+  claim io.remove never called
+
+  @path = none
+  @keep(script)
+}
+
 pub fn Draft.discard(edit self) {
   claim before io.remove(path, _) { old @path == some(path) }
   claim never uses files except [io.remove]

@@ -14,7 +14,7 @@ import ./file_guards {
 }
 import ./grammar
 import ./layout
-import ./patch
+import ./patch { Patch }
 import ./patch_file
 import ./patch_maker
 import ./patch_output { PatchOutput, is_checked_output }
