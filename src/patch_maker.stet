@@ -9,7 +9,7 @@ pub fn make(old_file: [u8], new_file: [u8]) -> Patch {
   claim result.tie is some(tie) and describes(tie, old_file)
   claim gives(result.operations, old_file, new_file)
 
-  var finder = RunFinder(old_file, run_finder.passes_for(old_file))
+  var finder = RunFinder(old_file)
   Patch { tie: Fingerprint.of(old_file), operations: operations_for(edit finder, new_file) }
 }
 
@@ -25,7 +25,7 @@ fn operations_for(edit finder: RunFinder, new_file: [u8]) -> List<Operation> {
     invariant 0 <= done <= offset <= new_file.size and 0 <= in_step <= old_file.size + offset
     invariant gives(operations, old_file, new_file[..done])
 
-    if next_run(edit finder, in_step, new_file[offset..]) is some(run) {
+    if next_run(edit finder, in_step, new_file, offset) is some(run) {
       if done < offset { operations.push(:insert(copy new_file[done..offset])) }
       operations.push(:copy(run.start, run.length))
       offset += run.length
@@ -41,19 +41,20 @@ fn operations_for(edit finder: RunFinder, new_file: [u8]) -> List<Operation> {
   operations
 }
 
-// Returns what to copy for the start of `wanted`, or none if its first byte is to be inserted.
-fn next_run(edit finder: RunFinder, in_step: Size, wanted: [u8]) -> Run? {
+// Returns what to copy for the new file at `offset`, or none if that byte is to be inserted.
+fn next_run(edit finder: RunFinder, in_step: Size, new_file: [u8], offset: Size) -> Run? {
+  require offset <= new_file.size
   claim finder.old_file == old finder.old_file
   claim if result is some(run) {
-    run.length >= min_run_in_step and is_run(run, finder.old_file, wanted)
+    run.length >= min_run_in_step and is_run(run, finder.old_file, new_file[offset..])
   }
 
   if in_step < finder.old_file.size {
-    run = run_at(finder.old_file, in_step, wanted)
+    run = run_at(finder.old_file, in_step, new_file[offset..])
     if run.length >= min_run_in_step { return run }
   }
 
-  finder.longest(wanted)
+  finder.longest(new_file, offset)
 }
 
 // A patch that's made from two files is never refused for the old one, and builds exactly the new.

@@ -1,4 +1,5 @@
 import random
+import ./run_finder { large_finder }
 
 fn inserted(text: Str) -> Operation { :insert(copy text.bytes) }
 
@@ -99,15 +100,15 @@ test "files that share runs are compared by the rules" (seed: u32) {
   check_against_rules(make(old_file, new_file).operations, old_file, new_file)
 
   // A large file is scanned, and may be indexed part of the way through.
-  for passes in [rng.below(10), 1000] {
-    var finder = RunFinder(old_file, passes)
+  for passes in [1 + rng.below(10), 1000] {
+    var finder = large_finder(old_file, passes)
     check_against_rules(operations_for(edit finder, new_file), old_file, new_file)
   }
 }
 
 // Returns the operations, which have to be the same whether the old file is scanned or indexed.
 fn either_way(old_file: [u8], new_file: [u8]) -> List<Operation> {
-  var finder = RunFinder(old_file, each(0, 1000))
+  var finder = large_finder(old_file, each(0, 1000))
   operations_for(edit finder, new_file)
 }
 
@@ -151,7 +152,7 @@ test "20 changed, added or removed bytes never need an index, with any padding" 
   rarity = [1, 2, 10, 50, 1000][rng.below(5)]
   old_file = List.filled_by(5000, _ => if rng.below(rarity) == 0 { u8(rng.below(256)) } else { 0 })
   new_file = with_few_changes(edit rng, old_file)
-  var finder = RunFinder(old_file, run_finder.max_passes)
+  var finder = large_finder(old_file)
   made = Patch { operations: operations_for(edit finder, new_file) }
   expect made.build(old_file).flat_map(piece => copy piece) == new_file
   expect finder.index is none
@@ -160,7 +161,7 @@ test "20 changed, added or removed bytes never need an index, with any padding" 
 test "files that have nothing in common are indexed, however many passes are allowed" {
   var rng = random.new(1)
   old_file = List.filled_by(1000, _ => u8(rng.below(256)))
-  var finder = RunFinder(old_file, 1000)
+  var finder = large_finder(old_file, 1000)
   expect operations_for(edit finder, old_file.reversed()) == [:insert(old_file.reversed())]
   expect finder.index is not none
 }
