@@ -2,6 +2,7 @@
 import ./grammar {
   Meaning, ends_beyond, is_blank, lines_of, meanings, numbered_meanings, refused_line,
 }
+import ./layout { heading_line_count }
 import ./patch
 import ./script { Refusal, Script }
 import ./script_reader

@@ -4,6 +4,11 @@ import ./patch { Operation, Patch }
 
 pub const bytes_per_line = 16
 
+// A script's heading is what comes before the operations: the `old` line, if the patch is tied.
+pub fn heading_line_count(patch: Patch) -> Size {
+  if patch.tie is none { 0 } else { 1 }
+}
+
 // An empty insert still takes a line.
 pub fn line_count(operation: Operation) -> Size {
   claim result == own_lines(operation).size
@@ -35,6 +40,7 @@ pub spec fn lines_above(operations: [Operation], index: Int) -> [Meaning] {
   lines_for(operations[..index]) + gap_above(operations, index)
 }
 
+// A gap is a line that keeps two inserts apart.
 pub spec fn gap_above(operations: [Operation], index: Int) -> [Meaning] {
   if operations.get(index - 1) is some(:insert(_)) and operations.get(index) is some(:insert(_)) {
     [Meaning.blank]
@@ -43,8 +49,7 @@ pub spec fn gap_above(operations: [Operation], index: Int) -> [Meaning] {
   }
 }
 
-// The 16 is the ticket's, and not `bytes_per_line`, so that a slip there can't change the claims
-// too.
+// This spells out README.md's 16, so that a slip in `bytes_per_line` can't change the claims too.
 pub spec fn own_lines(operation: Operation) -> [Meaning] {
   match operation {
     :copy(start, length) => [Meaning.copy(start, length)]
@@ -56,7 +61,7 @@ pub spec fn own_lines(operation: Operation) -> [Meaning] {
 
 // The number of the `old` line, if there is one, and then of each operation's first line.
 pub spec fn first_lines(patch: Patch) -> [Int] {
-  heading = patch.heading_size()
+  heading = heading_line_count(patch)
   range_list(0, heading + patch.operations.size).map(i => if i < heading {
     1
   } else {

@@ -25,11 +25,6 @@ pub fn Fingerprint.of(file: [u8]) -> Fingerprint {
   Fingerprint { size: file.size, digest: copy sha256.sha256(file)[..] }
 }
 
-// Returns how many lines come before the operations in this patch's script.
-pub fn Patch.heading_size(self) -> Size {
-  if @tie is none { 0 } else { 1 }
-}
-
 // Returns how many bytes this adds to the new file.
 pub fn Operation.length(self) -> Size {
   match self {

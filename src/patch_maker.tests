@@ -41,8 +41,8 @@ fn matching(old_file: [u8], start: Int, wanted: [u8]) -> Int {
   length
 }
 
-// Follows the ticket's rules a byte at a time. Of equally long runs, it takes the one that's in
-// `made`.
+// Follows README.md's three rules for `diff` a byte at a time. Of equally long runs, it takes the
+// one that's in `made`.
 fn check_against_rules(made: [Operation], old_file: [u8], new_file: [u8]) {
   var expected = List<Operation>(), offset = 0, step = 0
   while offset < new_file.size {
@@ -135,9 +135,9 @@ test "a patch builds the new file from the old" (old_file: List<u8>, added: List
 // Makes 20 edits, each of one byte. Some are far apart, and some too close for a copy between them.
 fn with_few_changes(edit rng: random.Rng, old_file: [u8]) -> List<u8> {
   var new_file = List<u8>(), at = 0
-  max_gap = [2, 9, 33, 200][rng.below(4)]
+  max_distance = [2, 9, 33, 200][rng.below(4)]
   for _ in 0..20 {
-    kept = old_file[at..].first_items(rng.below(max_gap))
+    kept = old_file[at..].first_items(rng.below(max_distance))
     new_file.extend(kept)
     kind = rng.below(3)
     if kind != 0 { new_file.push(u8(rng.below(3))) }

@@ -5,7 +5,7 @@ import ./grammar {
   is_blank, Meaning, line_meaning, lines_of, meaning_of, meanings, numbered_meanings,
   patch_meanings,
 }
-import ./layout { first_lines, lines_above, lines_for, own_lines }
+import ./layout { first_lines, heading_line_count, lines_above, lines_for, own_lines }
 import ./patch {
   Fingerprint, Operation, Patch, is_tied_to_another, reads_past, reads_past_recorded_size, yields,
 }
@@ -13,8 +13,9 @@ import ./patch_file
 import ./script { Script }
 import ./script_reader { entries, read }
 import ./script_writer {
-  empty_note, for_editor, for_printing, help, printed_text, gap, line_text, lines_text, length_of,
-  script_text, spaced_hex, statement_text, total_length, write, heading_lines, line_texts, tie_text,
+  empty_note, for_editor, for_printing, help, printed_text, padding, line_text, lines_text,
+  length_of, script_text, spaced_hex, statement_text, total_length, write, heading_lines,
+  line_texts, tie_text,
 }
 
 part proofs/round_trip, proofs/new_file

@@ -1,7 +1,7 @@
 // A script is a patch whose tie and operations are on numbered lines, so that a refusal can name
 // one.
 import codec
-import ./layout
+import ./layout { heading_line_count }
 import ./patch {
   Fingerprint, PastEnd, Patch, WrongOldFile, describes, is_tied_to_another, reads_past,
   reads_past_recorded_size,
@@ -13,7 +13,7 @@ pub type LineNumber = i128
 // If the patch is tied, the first number is that of its `old` line. An insert that takes several
 // lines has the number of its first.
 pub data Script { patch: Patch, line_numbers: List<LineNumber> }
-  where line_numbers.size == patch.heading_size() + patch.operations.size
+  where line_numbers.size == heading_line_count(patch) + patch.operations.size
 
 pub data Refusal { line_number: LineNumber, problem: Problem }
 
@@ -55,10 +55,11 @@ pub fn Script.of(take patch: Patch) -> Script {
   claim result.patch == old patch
   claim result.line_numbers == layout.first_lines(old patch)
 
-  var line_numbers = List<LineNumber>.filled(patch.heading_size(), 1)
-  var lines_before: LineNumber = patch.heading_size()
+  var line_numbers = List<LineNumber>.filled(heading_line_count(patch), 1)
+  var lines_before: LineNumber = heading_line_count(patch)
   for i, operation in patch.operations {
-    invariant lines_before == patch.heading_size() + layout.lines_for(patch.operations[..i]).size
+    invariant lines_before
+      == heading_line_count(patch) + layout.lines_for(patch.operations[..i]).size
 
     if layout.is_set_apart(patch.operations, i) { lines_before += 1 }
     line_numbers.push(lines_before + 1)
@@ -113,13 +114,13 @@ fn Script.past_end(self, index: Size, old_size: Size) -> Refusal {
   require index < @patch.operations.size
 
   Refusal {
-    line_number: @line_numbers[@patch.heading_size() + index],
+    line_number: @line_numbers[heading_line_count(@patch) + index],
     problem: :past_end(old_size),
   }
 }
 
 spec fn names_first_copy_past(script: Script, old_size: Size, refusal: Refusal) -> Bool {
   script.patch.operations.find_where(operation => reads_past(operation, old_size)) is some(first)
-    and refusal.line_number == script.line_numbers[script.patch.heading_size() + first]
+    and refusal.line_number == script.line_numbers[heading_line_count(script.patch) + first]
     and refusal.problem == :past_end(old_size)
 }

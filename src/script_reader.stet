@@ -3,6 +3,7 @@ import codec
 import ./grammar {
   Meaning, line_meaning, lines_of, meaning_of, meanings, numbered_meanings, patch_meanings,
 }
+import ./layout { heading_line_count }
 import ./patch { Digest, Fingerprint, Operation, Patch }
 import ./script { LineNumber, Problem, Refusal, Script }
 
@@ -30,7 +31,7 @@ pub fn read(text: [u8]) -> Script {
   // Some editors add a byte-order mark.
   lines = split_lines(text.strip_prefix("\u{feff}") else text)
   for index, line in lines {
-    invariant line_numbers.size == patch.heading_size() + patch.operations.size
+    invariant line_numbers.size == heading_line_count(patch) + patch.operations.size
     invariant entries(patch, line_numbers) == numbered_meanings(meanings(text)[..index])
     invariant not meanings(text)[..index].has(:invalid)
     invariant is_after_gap == (index == 0 or meanings(text)[index - 1] is :blank)

@@ -2,7 +2,7 @@
 // the lines that layout.stet gives them.
 import codec
 import ./grammar { Meaning }
-import ./layout { lines_above, lines_for, own_lines }
+import ./layout { heading_line_count, lines_above, lines_for, own_lines }
 import ./patch { Fingerprint, Operation, Patch }
 
 part proofs/script_writer
@@ -65,8 +65,8 @@ pub fn write(patch: Patch) -> Text {
 
       proof line_is_added(lines_above(operations, i), operation, line)
       text = statement(operation, line)
-      padding = " ".repeat(statement_width - text.size)
-      script.add("{text}{padding} # offset {offset + line * layout.bytes_per_line}\n")
+      spaces = " ".repeat(statement_width - text.size)
+      script.add("{text}{spaces} # offset {offset + line * layout.bytes_per_line}\n")
     }
 
     proof lines_have_length(operation, own_lines(operation).size)
@@ -105,10 +105,10 @@ fn statement(operation: Operation, line: Size) -> Text {
 // Each copy or insert line's comment is the sum of the lengths on the lines before it.
 pub proof fn offsets_add_up(patch: Patch) {
   spec lines = lines_for(patch.operations)
-  claim write(patch).bytes.parts('\n').size == patch.heading_size() + lines.size + 1
+  claim write(patch).bytes.parts('\n').size == heading_line_count(patch) + lines.size + 1
   claim every i, line in lines {
     line is :blank
-      or write(patch).bytes.parts('\n')[patch.heading_size() + i].cut('#').1
+      or write(patch).bytes.parts('\n')[heading_line_count(patch) + i].cut('#').1
         == some(" offset ".bytes + signed_decimal(total_length(lines[..i])))
   }
 
@@ -162,10 +162,11 @@ pub spec fn lines_text(lines: [Meaning]) -> [u8] {
 
 pub spec fn line_text(line: Meaning, offset: Int) -> [u8] {
   if line is :blank { return separator.bytes }
-  statement_text(line) + gap(line) + "# offset " + signed_decimal(offset)
+  statement_text(line) + padding(line) + "# offset " + signed_decimal(offset)
 }
 
-pub spec fn gap(line: Meaning) -> [u8] {
+// The spaces between a statement and its comment.
+pub spec fn padding(line: Meaning) -> [u8] {
   repeated_byte(' ', max(statement_width - statement_text(line).size, 0) + 1)
 }
 

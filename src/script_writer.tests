@@ -25,7 +25,7 @@ test "a long insert has 16 bytes to a line, counted from its own start" {
   expect untied([:insert(List.filled(32, u8(0xff)))]) == "{full} 0\n{full} 16\n"
 }
 
-// Follows the ticket a byte at a time, and starts a new line when one is full.
+// Lays a script out as README.md says, a byte at a time, and starts a new line when one is full.
 fn model_lines(operations: [Operation]) -> List<Text> {
   var lines = List<Text>(), offset: i128 = 0
   for i, operation in operations {

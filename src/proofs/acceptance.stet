@@ -8,11 +8,11 @@ proof fn first_copy_has_first_line(script: Script, lines: [Meaning], old_size: I
     operation => patch.reads_past(operation, old_size)
   ) {
     some(first) => lines.find_where(line => ends_beyond(line, old_size))
-      == some(script.line_numbers[script.patch.heading_size() + first] - 1)
+      == some(script.line_numbers[heading_line_count(script.patch) + first] - 1)
     none => lines.find_where(line => ends_beyond(line, old_size)) is none
   }
 
-  spec skipped = script.patch.heading_size()
+  spec skipped = heading_line_count(script.patch)
   first_entry_has_first_line(lines, old_size)
   prove every i, entry in numbered_meanings(lines) {
     entry.0 == script.line_numbers[i]

@@ -22,7 +22,7 @@ proof fn pieces_are_lines(patch: Patch, pieces: [[u8]], lines: [Meaning], old_fi
   claim pieces.flat_map(piece => piece) == new_file_of(lines, old_file)
 
   spec listed = numbered_meanings(lines)
-  spec heading = patch.heading_size()
+  spec heading = heading_line_count(patch)
   entries_give_same_file(lines, old_file)
   flat_map_same(pieces, piece => piece, listed[heading..], entry => bytes_from(entry.1, old_file))
   prove file_of_entries(listed, old_file) == file_of_entries(listed[heading..], old_file)
@@ -56,7 +56,7 @@ proof fn comment_counts_bytes_above(text: Text, patch: Patch, old_file: [u8], in
     == some(" offset ".bytes + signed_decimal(new_file_of(meanings(text)[..index], old_file).size))
 
   spec lines = lines_for(patch.operations)
-  spec at = index - patch.heading_size()
+  spec at = index - heading_line_count(patch)
   script_splits(patch, [])
   script_means_patch(patch, [])
   notes_mean_nothing([])

@@ -5,7 +5,7 @@ spec fn is_word(text: [u8]) -> Bool {
   text.size > 0 and every c in text { c > ' ' }
 }
 
-spec fn is_gap(text: [u8]) -> Bool {
+spec fn is_padding(text: [u8]) -> Bool {
   text.size > 0 and every c in text { c == ' ' }
 }
 
@@ -15,8 +15,8 @@ proof fn word_then_rest(word: [u8], rest: [u8]) {
   claim ([' '] + word + rest).word_list() == [word] + rest.word_list()
 }
 
-proof fn gap_has_no_words(text: [u8]) {
-  require is_gap(text)
+proof fn padding_has_no_words(text: [u8]) {
+  require is_padding(text)
   claim text.word_list().size == 0
 }
 
@@ -67,8 +67,8 @@ proof fn line_reads_back(line: Meaning, offset: Int) {
   claim line_meaning(line_text(line, offset)) == line
 
   script_writer.line_has_comment(line, offset)
-  spec end = gap(line)
-  gap_has_no_words(end)
+  spec end = padding(line)
+  padding_has_no_words(end)
   match line {
     :copy(start, length) => {
       number_is_word(start)
@@ -165,7 +165,7 @@ proof fn ends_as_last_operation(operations: [Operation]) {
 proof fn lines_are_entries(patch: Patch, count: Int) {
   require 0 <= count <= patch.operations.size
   claim numbered_meanings(heading_meanings(patch) + lines_for(patch.operations[..count]))
-    == first_entries(patch, patch.heading_size() + count)
+    == first_entries(patch, heading_line_count(patch) + count)
 
   if count > 0 {
     spec last = count - 1
@@ -177,8 +177,8 @@ proof fn lines_are_entries(patch: Patch, count: Int) {
     own_lines_are_one_entry(above, patch.operations[last])
     prove heading_meanings(patch) + lines_for(patch.operations[..count])
       == above + own_lines(patch.operations[last])
-    prove first_entries(patch, patch.heading_size() + count)
-      == first_entries(patch, patch.heading_size() + last)
+    prove first_entries(patch, heading_line_count(patch) + count)
+      == first_entries(patch, heading_line_count(patch) + last)
         + [(above.size + 1, meaning_of(patch.operations[last]))]
   }
 }

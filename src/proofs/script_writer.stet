@@ -58,7 +58,7 @@ pub spec fn line_texts(lines: [Meaning]) -> [[u8]] {
 
 pub proof fn line_has_comment(line: Meaning, offset: Int) {
   claim not line_text(line, offset).has('\n') and not line_text(line, offset).has('\r')
-  claim line is :blank or line_text(line, offset).cut('#').0 == statement_text(line) + gap(line)
+  claim line is :blank or line_text(line, offset).cut('#').0 == statement_text(line) + padding(line)
   claim line is :blank
     or line_text(line, offset).cut('#').1 == some(" offset ".bytes + signed_decimal(offset))
 
