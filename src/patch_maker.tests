@@ -1,9 +1,8 @@
 import random
 import ./run_finder { large_finder }
+import ./runs { letters }
 
 fn inserted(text: Str) -> Operation { :insert(copy text.bytes) }
-
-const letters = "abcdefghijklmnopqrstuvwxyz012345"
 
 test "8 bytes in step are copied, but 7 aren't" {
   expect make(

@@ -1,16 +1,4 @@
-const letters = "abcdefghijklmnopqrstuvwxyz012345"
-
-test "32 bytes are found anywhere in the old file, but 31 aren't" {
-  before = each("", "x", "~~")
-  old_file = before + letters + each("", "!")
-  index = RunIndex(old_file)
-  expect index.longest(letters + each("", " ", "~")) == Run { start: before.size, length: 32 }
-  expect index.longest(letters[..31] + each("", " ", "~")) is none
-}
-
-test "nothing is found in an old file that's too short" {
-  expect RunIndex(each("", letters[..31])).longest(letters) is none
-}
+import ./runs { letters }
 
 test "the longest run is found, whichever side of it the wanted bytes sort on" {
   old_file = "{letters}a {letters}mm {letters}z"

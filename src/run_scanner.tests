@@ -1,12 +1,4 @@
-const letters = "abcdefghijklmnopqrstuvwxyz012345"
-
-test "32 bytes are found anywhere in the old file, but 31 aren't" {
-  before = each("", "x", "~~")
-  old_file = before + letters + each("", "!")
-  expect longest(old_file, letters + each("", " ")) == Run { start: before.size, length: 32 }
-  expect longest(old_file, letters[..31] + each("", " ")) is none
-  expect longest(each("", letters[..31]), letters) is none
-}
+import ./runs { letters }
 
 test "the first of the longest runs is found" {
   expect longest("{letters}a {letters}mm {letters}mm {letters}z", "{letters}mm~")

@@ -2,6 +2,7 @@
 import server/scenarios {
   CommandResult, check_all_or_nothing, read_file, read_file_bytes, run_command, write_file,
 }
+import ../runs { letters }
 
 const version_1 = "version=1.0.3;log=off"
 const version_1_hash = "01e26c106d4c43c6ca025efb03d0670df2d888b882d53f858192721dad77e0fa"
@@ -79,7 +80,6 @@ test "diff saves a long insert whole, and prints it on several lines" with scena
 
 test "diff prints an insert of 32 bytes as two full lines" with scenarios {
   with_tool(() => {
-    letters = "abcdefghijklmnopqrstuvwxyz012345"
     capitals = "ABCDEFGHIJKLMNOPQRSTUVWXYZ6789+"
     write_file("old", "{capitals}/{letters}-{letters}tail:x:in step.")
     write_file("new", "!{letters}tail:y:in step.{capitals}?{capitals}/")
