@@ -1,6 +1,7 @@
 #!/bin/sh
 # Names files through links that lead out of a temporary folder. All are read, and none is written.
 set -eu
+. "$(dirname "$0")/helpers.sh"
 unset VISUAL
 export EDITOR='sed -i.bak /^insert/d'
 
@@ -19,12 +20,8 @@ printf 'version=2.0.3;log=off' > new
 cp -R "$outside" "$top/expected"
 
 expect_denied() {
-  code=0
-  "$PROGRAM" "$@" > out 2> err || code=$?
-  if [ $code != 2 ] || ! grep -q 'access is denied' err; then
-    echo "$*: expected access to be denied, but got exit code $code: $(cat err)"
-    exit 1
-  fi
+  expect_exit 2 "$PROGRAM" "$@"
+  expect_text err 'access is denied'
 }
 
 for scratch in "$in_tmp" "$TMPDIR"; do
@@ -51,7 +48,7 @@ for scratch in "$in_tmp" "$TMPDIR"; do
 
     # The patch is read and opened, but can't be saved.
     expect_denied edit "$via/patch"
-    grep -q 'your script is kept' err
+    expect_text err 'your script is kept'
   done
 done
 

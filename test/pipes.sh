@@ -1,6 +1,7 @@
 #!/bin/sh
 # Gives every command its two inputs through pipes, under each name that a pipe can have.
 set -eu
+. "$(dirname "$0")/helpers.sh"
 unset VISUAL
 export TMPDIR="$PWD" EDITOR=true
 
@@ -8,16 +9,17 @@ printf 'version=1.0.3;log=off' > old
 printf 'version=2.0.3;log=off' > new
 "$PROGRAM" diff new --old old --out patch > script
 
-# Runs a command with a file piped in, and expects it to be refused.
-expect_same_pipe() {
+# Runs a command with a file in one pipe, which is both standard input and descriptor 3.
+with_one_pipe() {
   piped=$1
   shift
-  code=0
-  cat "$piped" | timeout 10 "$PROGRAM" "$@" > out 2> err 3<&0 || code=$?
-  if [ $code != 2 ] || ! grep -q 'same pipe' err || [ -s out ] || [ -e saved ]; then
-    echo "$*: expected 'same pipe' and nothing else, but got exit code $code: $(cat err out)"
-    exit 1
-  fi
+  cat "$piped" | timeout 10 "$PROGRAM" "$@" 3<&0
+}
+
+expect_same_pipe() {
+  expect_exit 2 with_one_pipe "$@"
+  expect_text err 'same pipe'
+  if [ -s out ] || [ -e saved ]; then fail 'expected nothing to be printed or saved'; fi
 }
 
 # Tries every command with these names for its operand and for --old.
