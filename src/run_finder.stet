@@ -51,7 +51,7 @@ pub fn RunFinder.new(old_file: [u8]) -> RunFinder {
 
 // `window` is the `min_run` bytes at `offset` in the new file.
 fn RunFinder.method_for(self, window: [u8], offset: Size) -> Method {
-  if @is_small or @index is not none { return :index }
+  if @index is not none or @is_small { return :index }
   if @absent.has(window) { return :ruled_out }
 
   // There are more than a few changes.
