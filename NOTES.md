@@ -23,13 +23,14 @@ None.
 ## Other rules
 Scripts:
 - A start, a length or a size can be up to 2^56.
-- Empty copies and inserts are allowed, and count as operations. But an empty copy that starts beyond the
+- Empty copies and inserts are kept, and count as operations. But an empty copy that starts beyond the
   end of the old file is refused.
 - Neighboring copies are never merged.
 - Your own comments aren't saved in the patch.
 - Scripts go to standard output, and messages to standard error.
 - A script is blank if it has only white space, in Unicode's sense, and byte-order marks.
-- An empty patch is printed as `# no operations`, after any `old` line.
+- A script with only comments or an `old` line is an empty patch. That's printed as `# no operations`,
+  after any `old` line.
 
 Checking:
 - `--old` never adds or changes the `old` line.
